@@ -75,6 +75,21 @@ pub fn Arc.alongside(self, other: Arc) -> Approach? {
   Approach { on: @at(mine), away, distance: between }
 }
 
+// A straight edge, with the unit vector that points to its open side.
+pub data Edge { through: Point, inward: Point }
+
+pub const centre_line = Edge { through: point(0.0, 0.0), inward: point(1.0, 0.0) }
+
+// This is negative behind the edge.
+pub fn Edge.clearance(self, p: Point) -> F64 { (p - @through).dot(@inward) }
+
+// Finds where the arc bulges toward the edge, and runs parallel to it.
+pub fn Arc.alongside_edge(self, edge: Edge) -> Approach? {
+  if not @faces(-edge.inward) { return none }
+  on = @at(-edge.inward)
+  Approach { on, away: edge.inward, distance: edge.clearance(on) }
+}
+
 fn Arc.crosses(self, other: Arc) -> Bool {
   apart = distance(@centre, other.centre)
   if apart == 0.0 { return false }
