@@ -1,0 +1,39 @@
+// A small gate that's laid out by hand: C scrolls that each span half of the frame.
+import math { pi }
+import ./arcs { point }
+import ./frames { Frame }
+import ./gates { Fastening, Gate, Pair }
+import ./scrolls { Form }
+
+pub fn empty_gate() -> Gate { Gate.new(Frame { width: 600, height: 800 }, 6.0) }
+
+// Returns a level C scroll at a height, fastened to its twin and to the side of the frame. It's
+// bent for a slightly thicker bar, which leaves a hair of play at each end.
+pub fn level_pair(y: F64, is_upside_down: Bool = false) -> Pair {
+  var right = Form { shape: :c, size: 300 }.bend(6.1)
+  right.move(if is_upside_down { pi } else { 0.0 }, point(150.0, y))
+  Pair {
+    right,
+    fastenings: [
+      Fastening { at: point(0.0, y), across: point(1.0, 0.0), support: :twin },
+      Fastening { at: point(300.0, y), across: point(-1.0, 0.0), support: :frame },
+    ],
+  }
+}
+
+// Returns a pair that's back to back with `level_pair(400.0)`, with some play between them.
+pub fn backing_pair(play: F64) -> Pair {
+  back = level_pair(400.0).right.arcs[7].start().y
+  at = point(150.0, back - 3.0 - play / 2.0)
+  var pair = level_pair(2.0 * at.y - 400.0, true)
+  pair.fastenings.push(Fastening { at, across: point(0.0, -1.0), support: :pair(0) })
+  pair
+}
+
+pub fn gate_of(pairs: [Pair]) -> Gate {
+  var gate = empty_gate()
+  for pair in pairs { expect gate.add(pair) is none }
+  gate
+}
+
+pub fn two_pair_gate() -> Gate { gate_of([level_pair(400.0), backing_pair(0.1)]) }

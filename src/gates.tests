@@ -1,0 +1,60 @@
+import ./arcs { point }
+import ./fixtures { backing_pair, empty_gate, gate_of, level_pair, two_pair_gate }
+
+fn refusal(take gate: Gate, pair: Pair) -> Refusal? { gate.add(pair) }
+
+test "twins share a collar, and other fastenings take one on each side" {
+  gate = two_pair_gate()
+  expect gate.scrolls().map(scroll => scroll.centre.x) == [150.0, 150.0, -150.0, -150.0]
+  expect gate.collars().map(collar => collar.at.x)
+    == [0.0, 300.0, -300.0, 0.0, 300.0, -300.0, 150.0, -150.0]
+}
+
+test "a scroll can't cross the frame or the centre line" {
+  var pair = level_pair(400.0)
+  pair.right.move(
+    0.0,
+    each(point(0.1, 0.0), point(-0.1, 0.0), point(0.0, 390.0), point(0.0, -900.0)),
+  )
+  expect refusal(empty_gate(), pair) == :out_of_bounds
+}
+
+test "scrolls may touch, but neither overlap nor be fastened across a space" {
+  gate = gate_of([level_pair(400.0)])
+  expect refusal(gate, backing_pair(each(0.001, 0.19))) is none
+  expect refusal(gate, backing_pair(-0.001)) == :overlaps
+  expect refusal(gate, level_pair(each(400.0, 430.0))) == :overlaps
+  expect refusal(gate, backing_pair(0.21)) == :not_touching
+}
+
+test "a fastening has to be on the support that it names" {
+  var pair = level_pair(400.0)
+  (index, support) = each((0, Support.frame), (1, Support.twin), (1, Support.pair(0)))
+  pair.fastenings[index].support = support
+  expect refusal(empty_gate(), pair) == :not_touching
+}
+
+test "one fastening isn't enough, even if it's given twice" {
+  var pair = level_pair(400.0)
+  pair.fastenings = List.filled(each(0, 1, 2), pair.fastenings[1])
+  expect refusal(empty_gate(), pair) == :no_separate_fastenings
+}
+
+test "twins that only hold each other are refused" {
+  var right = Form { shape: :c, size: 300 }.bend(6.0)
+  curl_top = right.arcs[9].end()
+  right.move(90.0.to_radians(), point(curl_top.y + 3.05, 400.0))
+  fastenings = [-curl_top.x, curl_top.x].map(up => Fastening {
+    at: point(0.0, 400.0 + up),
+    across: point(1.0, 0.0),
+    support: :twin,
+  })
+
+  expect refusal(empty_gate(), Pair { right, fastenings }) == :not_connected
+}
+
+test "two collars can't be in one place" {
+  var pair = level_pair(400.0)
+  pair.fastenings.push(Fastening { ..pair.fastenings[1], at: point(300.0, 401.0) })
+  expect refusal(empty_gate(), pair) == :no_room_for_collar
+}
