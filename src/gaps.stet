@@ -25,69 +25,54 @@ fn ball_width(clearance: F64) -> Int {
 }
 
 // The gaps of the right half of a gate, row by row. The left half has their mirror images.
-pub type Survey { bar: Bar, columns: Int, rows: Int, widths: List<Int> }
-
-fn sample_point(column: Int, row: Int) -> Point { point(F64(column * spacing), F64(row * spacing)) }
+pub type Survey { bar: Bar, columns: Int, pub readonly samples: List<Gap> }
 
 pub fn Survey.of(gate: Gate) -> Survey {
   columns = gate.frame.width / 2 / spacing + 1
   rows = gate.frame.height / spacing + 1
-  widths = List.filled_by(
-    columns * rows,
-    i => ball_width(gate.frame.clearance(sample_point(i % columns, i / columns))),
-  )
+  samples = List.filled_by(columns * rows, i => {
+    (x, y) = (i % columns * spacing, i / columns * spacing)
+    Gap { x, y, width: ball_width(gate.frame.clearance(point(F64(x), F64(y)))) }
+  })
 
-  var survey = Survey { bar: gate.bar, columns, rows, widths }
+  var survey = Survey { bar: gate.bar, columns, samples }
   for pair in gate.pairs { survey.add(pair.right) }
   survey
 }
 
 // Narrows the gaps around a scroll of the right half. Its twin is never nearer to a sample.
 pub fn Survey.add(edit self, scroll: Scroll) {
-  for row in 0..@rows {
-    for column in 0..@columns {
-      @widths[row * @columns + column] = @width_beside(@gap(column, row), scroll)
-    }
-  }
+  bar = @bar
+  for edit gap in @samples { gap.width = gap.width_beside(scroll, bar) }
 }
 
-fn Survey.gap(self, column: Int, row: Int) -> Gap {
-  Gap { x: column * spacing, y: row * spacing, width: @widths[row * @columns + column] }
+// Returns the width that the gap would have if the scroll were added.
+pub fn Gap.width_beside(self, scroll: Scroll, bar: Bar) -> Int {
+  if not scroll.is_near(@centre(), (F64(@width) + bar) / 2.0) { return @width }
+  min(@width, ball_width(scroll.distance_to(@centre()) - bar / 2.0))
 }
 
-// Returns the width that a gap would have if the scroll were added.
-pub fn Survey.width_beside(self, gap: Gap, scroll: Scroll) -> Int {
-  if not scroll.is_near(gap.centre(), (F64(gap.width) + @bar) / 2.0) { return gap.width }
-  min(gap.width, ball_width(scroll.distance_to(gap.centre()) - @bar / 2.0))
-}
-
-// Returns the samples of both halves that are over the limit.
-fn Survey.wider_than(self, limit: Length) -> List<Gap> {
-  var wide = List<Gap>()
-  for row in 0..@rows {
-    for column in 0..@columns {
-      gap = @gap(column, row)
-      if gap.width <= limit { continue }
-      wide.push(gap)
-      if column > 0 { wide.push(Gap { ..gap, x: -gap.x }) }
-    }
-  }
-
-  wide
-}
-
-// Returns the marks for a gate's gaps that are over the limit, widest first.
+// Returns the marks of both halves, widest first.
 pub fn marks_for(gate: Gate, limit: Length) -> List<Gap> {
-  choose_marks(Survey.of(gate).wider_than(limit).sorted_by(gap => -gap.width))
+  var marks = List<Gap>()
+  for right in choose_marks(Survey.of(gate).samples, limit) {
+    marks.push(right)
+    if right.x > 0 { marks.push(Gap { ..right, x: -right.x }) }
+  }
+
+  marks
 }
 
-// One opening has many samples, so a gap only gets its own mark if no earlier mark covers it.
-fn choose_marks(gaps: [Gap]) -> List<Gap> {
-  claim every gap in gaps { result.any(mark => mark.covers(gap)) }
-  claim every mark in result { gaps.has(mark) }
+// One opening has many samples, so a sample only gets its own mark if no wider mark covers it.
+fn choose_marks(samples: [Gap], limit: Length) -> List<Gap> {
+  claim every gap in samples {
+    if gap.width > limit { result.any(mark => mark.covers(gap)) }
+  }
+
+  claim every mark in result { mark.width > limit and samples.has(mark) }
 
   var marks = List<Gap>()
-  for gap in gaps {
+  for gap in samples.filter(sample => sample.width > limit).sorted_by(sample => -sample.width) {
     if not marks.any(mark => mark.covers(gap)) { marks.push(gap) }
   }
 
