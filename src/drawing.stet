@@ -1,0 +1,115 @@
+// Draws a gate as SVG, with one unit to the millimetre.
+import markup
+import ./arcs { Point, point }
+import ./cut_list
+import ./frames { Frame }
+import ./gaps { Gap }
+import ./gates { Fastening, Gate }
+import ./scrolls { Bar, Length, Scroll }
+
+const paper = "#faf6ec"
+const iron = "#23262b"
+const brass = "#d49a2a"
+const red = "#c4271c"
+
+fn number(value: F64) -> Text { "{(value * 1000.0).round() / 1000.0 + 0.0}" }  // -0 + 0 is 0.
+
+// In SVG, y points down.
+fn coordinates(p: Point) -> Text { "{number(p.x)} {number(-p.y)}" }
+
+// The frame grows outward from the sizes that were given, so this only affects the picture.
+fn frame_thickness(bar: Bar) -> F64 { 2.5 * bar }
+
+fn frame_outline(frame: Frame) -> Text {
+  side = frame.half_width()
+  spring = F64(frame.height - frame.rise)
+  top: Text = if frame.arch() is some(arch) { "A {arch.radius} {arch.radius} 0 0 0" } else { "L" }
+  "M {-side} 0 H {side} V {number(-spring)} {top} {coordinates(point(-side, spring))} Z"
+}
+
+fn scroll_shape(scroll: Scroll) -> Html {
+  var path = ""
+  for index, arc in scroll.arcs {
+    (from, to, sweep) = if scroll.runs_clockwise(index) {
+      (arc.end(), arc.start(), 1)
+    } else {
+      (arc.start(), arc.end(), 0)
+    }
+
+    if index == 0 { path.add("M {coordinates(from)}") }
+    path.add(" A {number(arc.radius)} {number(arc.radius)} 0 0 {sweep} {coordinates(to)}")
+  }
+
+  "<path class='scroll' d='{path}'><title>{scroll.form}</title></path>\n"
+}
+
+// A collar is a band across both bars, which stands a little proud of each.
+fn collar_shape(collar: Fastening, bar: Bar) -> Html {
+  behind = if collar.support is :frame { frame_thickness(bar) } else { bar }
+  lip = 0.35 * bar
+  degrees = (-collar.across.y).atan2(collar.across.x).to_degrees()
+  place = "translate({coordinates(collar.at)}) rotate({number(degrees)})"
+  """
+    <rect class='collar' transform='{place}' x='{number(-behind - lip)}' y='{number(-0.8 * bar)}'
+      width='{number(behind + bar + 2.0 * lip)}' height='{number(1.6 * bar)}' rx='{number(lip)}'/>
+
+    """
+}
+
+fn collar_shapes(gate: Gate) -> List<Html> {
+  claim result.size == gate.pairs.sum(pair => gates.collars_needed(pair.fastenings))
+
+  gate.collars().map(collar => collar_shape(collar, gate.bar))
+}
+
+// A mark is the ball that would pass, labelled with its diameter.
+fn mark_shape(mark: Gap) -> Html {
+  width = F64(mark.width)
+  """
+    <circle class='gap' cx='{mark.x}' cy='{-mark.y}' r='{number(width / 2.0)}' fill-opacity='0.16'
+      stroke='{red}' stroke-width='{number(width / 100.0)}'/>
+    <text x='{mark.x}' y='{-mark.y}' dy='0.35em' font-size='{number(width / 5.0)}'>{mark.width}</text>
+
+    """
+}
+
+pub fn svg(gate: Gate, marks: [Gap], limit: Length) -> Text {
+  frame = gate.frame
+  thickness = frame_thickness(gate.bar)
+  lines = cut_list.text(gate, marks, limit).lines().map(line => "{line}")
+  font_size = F64(frame.width) / 40.0
+  line_height = 1.4 * font_size
+  margin = thickness + 2.5 * font_size
+  width = F64(frame.width) + 2.0 * margin
+  height = F64(frame.height) + 2.0 * margin + F64(lines.size + 1) * line_height
+  (left, top) = (number(-width / 2.0), number(-F64(frame.height) - margin))
+
+  var caption = List<Html>()
+  for index, line in lines {
+    y = number(margin + F64(index) * line_height)
+    caption.push(
+      "<text x='{number(-frame.half_width())}' y='{y}' xml:space='preserve'>{line}</text>\n"
+    )
+  }
+
+  // The frame's outline is stroked, and then filled to hide the inner half of the stroke.
+  picture: Html = """
+    <svg xmlns='http://www.w3.org/2000/svg' viewBox='{left} {top} {number(width)} {number(height)}'>
+    <title>Scrollwork for a gate</title>
+    <rect x='{left}' y='{top}' width='{number(width)}' height='{number(height)}' fill='{paper}'/>
+    <path d='{frame_outline(frame)}' stroke='{iron}' stroke-width='{number(2.0 * thickness)}'/>
+    <path d='{frame_outline(frame)}' fill='{paper}'/>
+    <g fill='{red}' font-family='sans-serif' text-anchor='middle'>
+    {marks.map(mark_shape)}</g>
+    <g fill='none' stroke='{iron}' stroke-width='{number(gate.bar)}' stroke-linecap='round'>
+    {gate.scrolls().map(scroll_shape)}</g>
+    <g fill='{brass}' stroke='{iron}' stroke-width='{number(gate.bar / 8.0)}'>
+    {collar_shapes(gate)}</g>
+    <g fill='{iron}' font-family='monospace' font-size='{number(font_size)}'>
+    {caption}</g>
+    </svg>
+
+    """
+
+  picture.xml()
+}

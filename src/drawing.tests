@@ -1,0 +1,14 @@
+import ./fixtures { two_pair_gate }
+
+test "the drawing has each scroll, collar and mark, and the list" {
+  picture = svg(two_pair_gate(), [Gap { x: 10, y: 650, width: 301 }], 100)
+  expect picture.count("class='scroll'") == 4 and picture.count("<title>C300</title>") == 4
+  expect picture.count("class='collar'") == 8 and picture.contains("Collars: 8 ")
+  expect picture.contains("translate({each(-300, 0, 300)} -400)")
+  expect picture.contains("<circle class='gap' cx='10' cy='-650' r='150.5'")
+}
+
+expect frame_outline(Frame { width: 600, height: 800 }) == "M -300 0 H 300 V -800 L -300 -800 Z"
+
+expect frame_outline(Frame { width: 600, height: 800, rise: 100 })
+  == "M -300 0 H 300 V -700 A 500 500 0 0 0 -300 -700 Z"
