@@ -52,6 +52,13 @@ pub fn Gap.width_beside(self, scroll: Scroll, bar: Bar) -> Int {
   min(@width, ball_width(scroll.distance_to(@centre()) - bar / 2.0))
 }
 
+// Returns the sample that's nearest to a point, or none if the point is off the right half.
+pub fn Survey.nearest(self, p: Point) -> Gap? {
+  column = try (p.x / F64(spacing)).round().to_int(0, @columns - 1)
+  row = try (p.y / F64(spacing)).round().to_int(0, @samples.size / @columns - 1)
+  @samples[row * @columns + column]
+}
+
 // Returns the marks of both halves, widest first.
 pub fn marks_for(gate: Gate, limit: Length) -> List<Gap> {
   var marks = List<Gap>()

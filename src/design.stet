@@ -1,0 +1,174 @@
+// Fills a frame with scrolls, a pair at a time, always working on the widest opening that's left.
+import math { tau }
+import parallel
+import random
+import ./arcs { heading, point }
+import ./fitting
+import ./frames { Frame }
+import ./gaps { Gap, Survey }
+import ./gates { Gate, Pair, Support }
+import ./scrolls { Bar, Form, Length, Scroll }
+
+pub type Drafts = Int where it >= 1
+
+// What the smith asks for.
+pub data Order {
+  frame: Frame,
+  bar: Bar,
+  forms: List<Form>,
+  gap_limit: Length,
+  seed: Int,
+  drafts: Drafts,
+} where forms.all(form => form.can_bend(bar))
+
+const trials_per_form = 160
+
+// Returns a place in the opening from which a scroll could reach the iron or its twin, by walking
+// out from the middle in a random direction.
+fn starting_place(survey: Survey, opening: Gap, reach: F64, edit rng: random.Rng) -> Gap {
+  step = heading(rng.float() * tau) * F64(gaps.spacing)
+  near_enough = min(reach, F64(opening.width) / 2.0) * (0.5 + 0.5 * rng.float())
+  var place = opening, at = opening.centre()
+  while F64(place.width) / 2.0 > near_enough {
+    at = at + step
+    place = survey.nearest(at) else break
+  }
+
+  place
+}
+
+fn propose(gate: Gate, survey: Survey, opening: Gap, blank: Scroll, edit rng: random.Rng) -> Pair? {
+  start = starting_place(survey, opening, blank.reach, edit rng)
+  clearance = min(start.width / 2, start.x)
+  if clearance == 0 { return none }
+  var scroll = if rng.chance(0.5) { blank.mirrored() } else { blank }
+  scroll.move(rng.float() * tau, start.centre())
+  fitting.fit(gate, scroll, F64(clearance))
+}
+
+// How much a sample counts against the design.
+fn excess(width: Int, limit: Length) -> F64 {
+  if width <= limit { 0.0 } else { 1.0 + (F64(width) / F64(limit)).ln() }
+}
+
+// Estimates how much of the wide openings a scroll would close, on a coarse grid around it.
+fn closed_by(scroll: Scroll, survey: Survey, order: Order) -> F64 {
+  cell = (scroll.reach + F64(order.gap_limit) / 2.0) / 12.0
+  var closed = 0.0
+  for row in -12..=12 {
+    for column in -12..=12 {
+      gap = survey.nearest(scroll.centre + point(F64(column), F64(row)) * cell) else continue
+      if gap.width <= order.gap_limit { continue }
+      narrowed = gap.width_beside(scroll, order.bar)
+      closed += excess(gap.width, order.gap_limit) - excess(narrowed, order.gap_limit)
+    }
+  }
+
+  closed * cell * cell
+}
+
+// How much a fastening does to stiffen the gate.
+table firmness(support: Support) -> F64 {
+  :frame   => 1.8
+  :pair(_) => 1.0
+  :twin    => 0.9
+}
+
+data Candidate { pair: Pair, merit: F64 }
+
+// Tries a form many times in the opening, and returns the placements that close something.
+fn try_form(
+  form: Form,
+  order: Order,
+  gate: Gate,
+  survey: Survey,
+  opening: Gap,
+  seed: u64,
+) -> List<Candidate> {
+  blank = form.bend(order.bar)
+
+  // Each trial has its own random numbers, so that the design doesn't depend on the cores.
+  trials = parallel.filled_by(trials_per_form, index => {
+    var rng = random.stream(seed, index)
+    propose(gate, survey, opening, blank, edit rng).map(pair => {
+      grip = pair.fastenings.sum(fastening => firmness(fastening.support))
+      Candidate { merit: closed_by(pair.right, survey, order) * grip, pair }
+    })
+  })
+
+  trials.filter_map(trial => trial).filter(trial => trial.merit > 0.0)
+}
+
+// Adds the best pair that the gate accepts in the opening, and returns its right scroll.
+fn fill(
+  order: Order,
+  edit gate: Gate,
+  survey: Survey,
+  opening: Gap,
+  edit rng: random.Rng,
+) -> Scroll? {
+  var candidates = List<Candidate>()
+  for form in order.forms {
+    // A curl is wider than a quarter of its scroll's size.
+    if form.size > 4 * opening.width { continue }
+
+    // Without a whim, the form that closes most would win every time, and all seeds would look
+    // alike.
+    whim = 0.6 + 0.4 * rng.float()
+    for found in take try_form(form, order, gate, survey, opening, rng.next()) {
+      candidates.push(Candidate { ..found, merit: found.merit * whim })
+    }
+  }
+
+  candidates.sort_by(candidate => -candidate.merit)
+  for candidate in candidates {
+    if gate.add(candidate.pair) is none { return candidate.pair.right }
+  }
+
+  none
+}
+
+// Returns the widest sample that's over the limit, of those that haven't been given up.
+fn widest_opening(samples: [Gap], is_given_up: [Bool], limit: Length) -> Gap? {
+  var widest: Gap? = none
+  for i, gap in samples {
+    if gap.width > (widest?.width else limit) and not is_given_up[i] { widest = gap }
+  }
+
+  widest
+}
+
+data Draft { gate: Gate, widest_gap: Int }
+
+fn draft(order: Order, edit rng: random.Rng) -> Draft {
+  var gate = Gate.new(order.frame, order.bar)
+  var survey = Survey.of(gate)
+  var is_given_up = List.filled(survey.samples.size, false)
+  while widest_opening(survey.samples, is_given_up, order.gap_limit) is some(opening) {
+    if fill(order, edit gate, survey, opening, edit rng) is some(scroll) {
+      survey.add(scroll)
+    } else {
+      for i, gap in survey.samples {
+        if opening.covers(gap) { is_given_up[i] = true }
+      }
+    }
+  }
+
+  widest = survey.samples.max_by(gap => gap.width) else panic("every frame has a sample")
+  Draft { gate, widest_gap: widest.width }
+}
+
+// Early scrolls can leave a hole that's too wide for the smith and too small for a pair, most often
+// on the centre line. So this starts again a few times, and keeps the draft whose widest gap is
+// least.
+pub fn design(order: Order) -> Gate {
+  var rng = random.new(order.seed)
+  var best = draft(order, edit rng)
+  for _ in 1..order.drafts {
+    if best.widest_gap <= order.gap_limit { break }
+    next = draft(order, edit rng)
+    if next.widest_gap < best.widest_gap { best = next }
+  }
+
+  best.gate
+}
