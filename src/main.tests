@@ -1,5 +1,7 @@
 // These tests run the real main on a simulated machine.
+import random
 import server/scenarios { CommandResult, read_file, run_command }
+import ./inspection { Job, inspect }
 
 fn with_tool(scene: fn()) {
   scenarios.run(main, autostart: false, files: [("gate.svg", "old")], scene)
@@ -59,4 +61,48 @@ test "no list is printed for a drawing that wasn't saved" with scenarios {
     lost = run("C240 -o missing/gate.svg")
     expect lost.exit_code == 3 and lost.stdout == ""
   })
+}
+
+fn make_and_inspect(job: Job) {
+  frame = "--width {job.width} --height {job.height} --arch {job.arch}"
+  done = run_command("{frame} --bar {job.bar} --gap {job.gap} --drafts 1 -o gate.svg {job.sizes}")
+  expect done.exit_code == 0
+  inspect(job, read_file("gate.svg") else panic("it was saved"), done.stdout)
+}
+
+const odd_jobs: List<Job> = [
+  // a fanlight
+  Job { width: 900, height: 450, arch: 450, bar: 6.0, gap: 80, sizes: "C260 S200 C100" },
+  // only an arch
+  Job { width: 1201, height: 200, arch: 200, bar: 4.0, gap: 50, sizes: "S200 C90" },
+  Job { width: 240, height: 1500, arch: 1, bar: 6.35, gap: 90, sizes: "S250" },  // a narrow panel
+  // no gap is small enough
+  Job { width: 600, height: 600, arch: 0, bar: 6.0, gap: 1, sizes: "C300 S90" },
+  // the tightest curls
+  Job { width: 800, height: 800, arch: 0, bar: 12.0, gap: 60, sizes: "C180 S180" },
+  Job { width: 100, height: 120, arch: 30, bar: 1.0, gap: 12, sizes: "C40 S15" },  // a model
+  // curls in curls
+  Job { width: 1300, height: 1100, arch: 0, bar: 6.0, gap: 120, sizes: "C1000 C110" },
+]
+
+test "the drawing of an odd job keeps every rule" with scenarios {
+  set_time_limit(120s)
+  job = odd_jobs[each(0..odd_jobs.size)]
+  with_tool(() => make_and_inspect(job))
+}
+
+test "the drawing of a random job keeps every rule" with scenarios {
+  set_time_limit(120s)
+  var rng = random.new(each(0..16))
+  (width, height) = (rng.between(450, 1000), rng.between(450, 1000))
+  job = Job {
+    width,
+    height,
+    arch: rng.below(2) * rng.below(min(height, width / 2)),
+    bar: F64(rng.between(8, 16)) / 2.0,
+    gap: rng.between(40, 200),
+    sizes: "C{rng.between(120, 450)} S{rng.between(120, 300)}",
+  }
+
+  with_tool(() => make_and_inspect(job))
 }
