@@ -99,6 +99,9 @@ fn try_form(
   trials.filter_map(trial => trial).filter(trial => trial.merit > 0.0)
 }
 
+// A curl is wider than a quarter of its scroll's size.
+fn might_fit(form: Form, opening: Gap) -> Bool { form.size <= 4 * opening.width }
+
 // Adds the best pair that the gate accepts in the opening, and returns its right scroll.
 fn fill(
   order: Order,
@@ -109,8 +112,7 @@ fn fill(
 ) -> Scroll? {
   var candidates = List<Candidate>()
   for form in order.forms {
-    // A curl is wider than a quarter of its scroll's size.
-    if form.size > 4 * opening.width { continue }
+    if not might_fit(form, opening) { continue }
 
     // Without a whim, the form that closes most would win every time, and all seeds would look
     // alike.
@@ -145,6 +147,7 @@ fn draft(order: Order, edit rng: random.Rng) -> Draft {
   var survey = Survey.of(gate)
   var is_given_up = List.filled(survey.samples.size, false)
   while widest_opening(survey.samples, is_given_up, order.gap_limit) is some(opening) {
+    if not order.forms.any(form => might_fit(form, opening)) { break }
     if fill(order, edit gate, survey, opening, edit rng) is some(scroll) {
       survey.add(scroll)
     } else {
