@@ -12,6 +12,8 @@ const iron = "#23262b"
 const brass = "#d49a2a"
 const red = "#c4271c"
 
+const caption_width_in_ems = 36.0
+
 fn number(value: F64) -> Text { "{(value * 1000.0).round() / 1000.0 + 0.0}" }  // -0 + 0 is 0.
 
 // In SVG, y points down.
@@ -77,10 +79,10 @@ pub fn svg(gate: Gate, marks: [Gap], limit: Length) -> Text {
   frame = gate.frame
   thickness = frame_thickness(gate.bar)
   lines = cut_list.text(gate, marks, limit).lines().map(line => "{line}")
-  font_size = F64(frame.width) / 40.0
+  font_size = F64(frame.width + frame.height) / 110.0
   line_height = 1.4 * font_size
   margin = thickness + 2.5 * font_size
-  width = F64(frame.width) + 2.0 * margin
+  width = max(F64(frame.width), caption_width_in_ems * font_size) + 2.0 * margin
   height = F64(frame.height) + 2.0 * margin + F64(lines.size + 1) * line_height
   (left, top) = (number(-width / 2.0), number(-F64(frame.height) - margin))
 
@@ -88,7 +90,7 @@ pub fn svg(gate: Gate, marks: [Gap], limit: Length) -> Text {
   for index, line in lines {
     y = number(margin + F64(index) * line_height)
     caption.push(
-      "<text x='{number(-frame.half_width())}' y='{y}' xml:space='preserve'>{line}</text>\n"
+      "<text x='{number(margin - width / 2.0)}' y='{y}' xml:space='preserve'>{line}</text>\n"
     )
   }
 
