@@ -149,16 +149,6 @@ pub spec fn reaches_frame(pairs: [Pair], index: Int) -> Bool {
 
 pub proof fn every_scroll_reaches_the_frame(gate: Gate) {
   claim every index in 0..gate.pairs.size { reaches_frame(gate.pairs, index) }
-
-  first_pairs_reach_the_frame(gate, gate.pairs.size)
-}
-
-proof fn first_pairs_reach_the_frame(gate: Gate, count: Int) {
-  require 0 <= count <= gate.pairs.size
-  decreases count
-  claim every index in 0..count { reaches_frame(gate.pairs, index) }
-
-  if count > 0 { first_pairs_reach_the_frame(gate, count - 1) }
 }
 
 // No scroll swings on a single collar.
