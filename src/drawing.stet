@@ -67,10 +67,13 @@ fn collar_shapes(gate: Gate) -> List<Html> {
 // A mark is the ball that would pass, labelled with its diameter.
 fn mark_shape(mark: Gap) -> Html {
   width = F64(mark.width)
+
+  // Close to the centre line, a mark and its mirror image share one label.
+  label: Text = if -mark.width / 4 < mark.x < 0 { "" } else { "{mark.width}" }
   """
     <circle class='gap' cx='{mark.x}' cy='{-mark.y}' r='{number(width / 2.0)}' fill-opacity='0.16'
       stroke='{red}' stroke-width='{number(width / 100.0)}'/>
-    <text x='{mark.x}' y='{-mark.y}' dy='0.35em' font-size='{number(width / 5.0)}'>{mark.width}</text>
+    <text x='{mark.x}' y='{-mark.y}' dy='0.35em' font-size='{number(width / 5.0)}'>{label}</text>
 
     """
 }

@@ -12,3 +12,9 @@ expect frame_outline(Frame { width: 600, height: 800 }) == "M -300 0 H 300 V -80
 
 expect frame_outline(Frame { width: 600, height: 800, rise: 100 })
   == "M -300 0 H 300 V -700 A 500 500 0 0 0 -300 -700 Z"
+
+test "mirrored marks don't print one label over the other" {
+  (x, labels) = each((5, 1), (200, 2))
+  marks = [Gap { x, y: 650, width: 114 }, Gap { x: -x, y: 650, width: 114 }]
+  expect svg(two_pair_gate(), marks, 100).count(">114<") == labels
+}
