@@ -1,42 +1,34 @@
 // Inspects a saved drawing against the spec's rules, as if with dividers. It shares none of the
 // program's geometry: it reads the SVG back, and treats each bar as a row of closely spaced dots.
-import vectors { Vec2, vec2 }
-
-type Dot = Vec2<F64>
+import vectors { vec2 }
+import ./svg_reader { Dot, Element, Picture, apart, number, numbers, read_picture }
 
 pub data Job { width: Int, height: Int, arch: Int, bar: F64, gap: Int, sizes: Text }
 
 data Iron { name: Text, dots: List<Dot> }
 
-fn apart(a: Dot, b: Dot) -> F64 { (a - b).length() }
-fn number(text: Str) -> F64 { text.to_float() else panic("it isn't a number") }
-
 fn between(text: Str, before: Str, after: Str) -> Text {
   (text.cut_text(before).1 else panic("the drawing lacks a part")).cut_text(after).0
 }
 
-fn elements(picture: Str, class: Str) -> List<Text> {
-  parts = picture.split_text("class='{class}'").map(part => "{part}")
-  copy parts[1..]
+fn of_class(picture: Picture, class: Str) -> List<Element> {
+  picture.elements.filter(element => element.get("class") == class)
 }
 
-fn read_iron(element: Str, bar: F64) -> Iron {
-  path = between(element, " d='M ", "'")
-  steps = path.split_text(" A ").map(step => step.words().map(word => number(word)))
-  var dots: List<Dot> = [vec2(steps[0][0], steps[0][1])]
-  for step in steps[1..] {
-    (radius, from, to) = (step[0], dots[dots.size - 1], vec2(step[5], step[6]))
-    angle = 2.0 * (apart(from, to) / 2.0 / radius).asin() * (2.0 * step[4] - 1.0)
-    centre = (from + to) / 2.0 + (to - from).perpendicular() / (2.0 * (angle / 2.0).tan())
-    count = (angle.abs() * radius / (bar / 12.0)).ceil().to_int() else panic("it isn't an arc")
-    for i in 1..=count {
-      turn = angle * F64(i) / F64(count)
-      dots.push(centre + (from - centre).rotate(vec2(turn.cos(), turn.sin())))
-    }
-  }
-
-  Iron { name: between(element, "<title>", "<"), dots }
+// The dots only stand for the bar if it's drawn as a line of the bar's thickness, with round tips.
+fn read_iron(element: Element, bar: F64) -> Iron {
+  expect element.number("stroke-width") == bar and element.get("stroke-linecap") == "round"
+  expect element.get("fill") == "none" and is_dark(element.get("stroke"))
+  Iron { name: element.title, dots: element.dots(bar / 12.0) }
 }
+
+fn channels(colour: Str) -> List<Int> {
+  expect colour.size == 7 and colour.starts_with("#")
+  [1, 3, 5].map(at => colour[at..at + 2].parse_digits(16) else panic("it isn't a colour"))
+}
+
+fn is_dark(colour: Str) -> Bool { channels(colour).all(level => level < 80) }
+fn is_pale(colour: Str) -> Bool { channels(colour).all(level => level > 220) }
 
 fn Iron.size(self) -> F64 { number(@name[1..]) }
 fn Iron.is_within(self, p: Dot, range: F64) -> Bool { @dots.any(dot => apart(dot, p) <= range) }
@@ -128,21 +120,52 @@ fn expect_gaps_marked(job: Job, irons: [Iron], marks: [(Dot, F64)]) {
   }
 }
 
-pub fn inspect(job: Job, picture: Str, list: Str) {
-  irons = elements(picture, "scroll").map(element => read_iron(element, job.bar))
-  collars = elements(picture, "collar").map(element => {
-    place = between(element, "translate(", ")").words().map(word => number(word))
+// The frame is a wide line, whose inner half is painted over. That and the paper have to come
+// first, and all other shapes have to be parts that are inspected, or they could hide the scrolls.
+fn expect_frame(job: Job, picture: Picture) {
+  [paper, line, inside, ..] = picture.elements else panic("it has no frame")
+  expect vec2(paper.number("x"), paper.number("y")) == picture.corner
+  expect vec2(paper.number("width"), paper.number("height")) == picture.size
+  expect is_pale(paper.get("fill")) and is_dark(line.get("stroke")) and is_pale(inside.get("fill"))
+  expect line.number("stroke-width") == 5.0 * job.bar
+  expect inside.get("d") == line.get("d") and inside.get("stroke") == ""
+  for element in picture.elements[3..] {
+    expect element.tag == "text" or element.get("class") is "scroll" | "collar" | "gap"
+  }
+
+  outline = line.dots(1.0)
+  expect line.get("d").ends_with("Z")
+  expect outline.all(dot => job.inside_by(dot).abs() < 0.001 and picture.shows(dot, 2.5 * job.bar))
+}
+
+// The list is under the frame, a line to a row. A letter is 0.6 of the font's size wide.
+fn expect_caption(job: Job, picture: Picture, list: Str) {
+  rows = picture.elements.filter(element => element.get("font-family") == "monospace")
+  expect rows.map(row => "{row.text}\n").join("") == list
+  var above = 2.5 * job.bar
+  for row in rows {
+    (start, size) = (vec2(row.number("x"), row.number("y")), row.number("font-size"))
+    expect is_dark(row.get("fill")) and start.y - size >= above
+    expect picture.shows(start, size / 2.0)
+    expect picture.shows(start + vec2(0.6 * size * F64(row.text.size), 0.0), size / 2.0)
+    above = start.y
+  }
+}
+
+pub fn inspect(job: Job, source: Str, list: Str) {
+  picture = read_picture(source)
+  irons = of_class(picture, "scroll").map(element => read_iron(element, job.bar))
+  collars = of_class(picture, "collar").map(element => {
+    place = numbers(between(element.get("transform"), "translate(", ")"))
     vec2(place[0], place[1])
   })
 
-  marks = elements(picture, "gap").map(
-    element => (
-      vec2(number(between(element, " cx='", "'")), number(between(element, " cy='", "'"))),
-      number(between(element, " r='", "'")),
-    )
-  )
+  marks = of_class(picture, "gap")
+    .map(element => (vec2(element.number("cx"), element.number("cy")), element.number("r")))
 
   expect irons.size > 0 and list.contains("Collars: {collars.size} ")
+  expect_frame(job, picture)
+  expect_caption(job, picture, list)
   expect_no_overlap(job, irons)
   expect_mirrored(irons)
   expect_fastened(job, irons, collars)
