@@ -23,4 +23,4 @@
 - Of the drafts, the first with no gap over the limit is kept, or else the one whose widest gap is least.
 - A sample has no mark of its own if it's inside a mark that's at least as wide, so the list counts marks, and a long opening may have several. Gaps are rounded up to whole millimetres, and collars don't count toward closing them.
 - The order of the forms doesn't matter, and nor does naming one twice. An S scroll may be laid either face up.
-- The frame is drawn 2.5 bars thick, outside the given sizes. That affects no measurement.
+- The frame is drawn 2.5 bars thick, outside the given sizes, and the sharp corners of a frame that's all arch are drawn blunt. That affects no measurement.

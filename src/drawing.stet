@@ -97,12 +97,14 @@ pub fn svg(gate: Gate, marks: [Gap], limit: Length) -> Text {
     )
   }
 
-  // The frame's outline is stroked, and then filled to hide the inner half of the stroke.
+  // The frame's outline is stroked, and then filled to hide the inner half of the stroke. Corners
+  // that are sharper than square are cut off, since their points could run out of the picture.
   picture: Html = """
     <svg xmlns='http://www.w3.org/2000/svg' viewBox='{left} {top} {number(width)} {number(height)}'>
     <title>Scrollwork for a gate</title>
     <rect x='{left}' y='{top}' width='{number(width)}' height='{number(height)}' fill='{paper}'/>
-    <path d='{frame_outline(frame)}' stroke='{iron}' stroke-width='{number(2.0 * thickness)}'/>
+    <path d='{frame_outline(frame)}' stroke='{iron}' stroke-width='{number(2.0 * thickness)}'
+      stroke-miterlimit='1.5'/>
     <path d='{frame_outline(frame)}' fill='{paper}'/>
     <g fill='{red}' font-family='sans-serif' text-anchor='middle'>
     {marks.map(mark_shape)}</g>

@@ -136,6 +136,18 @@ fn expect_frame(job: Job, picture: Picture) {
   outline = line.dots(1.0)
   expect line.get("d").ends_with("Z")
   expect outline.all(dot => job.inside_by(dot).abs() < 0.001 and picture.shows(dot, 2.5 * job.bar))
+
+  // A sharp corner comes to a long point, unless that's over the mitre limit, which is 4 by
+  // default.
+  limit = line.get("stroke-miterlimit").to_float() else 4.0
+  ring = outline + [outline[1]]
+  for i in 1..ring.size - 1 {
+    before = (ring[i] - ring[i - 1]).normalize_or_zero()
+    after = (ring[i + 1] - ring[i]).normalize_or_zero()
+    mitre = 2.0 / (before + after).length()
+    tip = ring[i] + (before - after).normalize_or_zero() * (mitre * 2.5 * job.bar)
+    if mitre <= limit { expect picture.shows(tip, 0.0) }
+  }
 }
 
 // The list is under the frame, a line to a row. A letter is 0.6 of the font's size wide.

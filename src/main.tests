@@ -75,6 +75,8 @@ const odd_jobs: List<Job> = [
   Job { width: 900, height: 450, arch: 450, bar: 6.0, gap: 80, sizes: "C260 S200 C100" },
   // only an arch
   Job { width: 1201, height: 200, arch: 200, bar: 4.0, gap: 50, sizes: "S200 C90" },
+  // sharp corners in thick iron
+  Job { width: 1200, height: 200, arch: 200, bar: 10.0, gap: 60, sizes: "C150" },
   Job { width: 240, height: 1500, arch: 1, bar: 6.35, gap: 90, sizes: "S250" },  // a narrow panel
   // no gap is small enough
   Job { width: 600, height: 600, arch: 0, bar: 6.0, gap: 1, sizes: "C300 S90" },
