@@ -7,6 +7,9 @@ pub data Job { width: Int, height: Int, arch: Int, bar: F64, gap: Int, sizes: Te
 
 data Iron { name: Text, dots: List<Dot> }
 
+// A collar's rectangle. Its corners are measured from `at`, with x along the unit vector `axis`.
+data Band { at: Dot, axis: Dot, low: Dot, high: Dot }
+
 fn between(text: Str, before: Str, after: Str) -> Text {
   (text.cut_text(before).1 else panic("the drawing lacks a part")).cut_text(after).0
 }
@@ -21,6 +24,20 @@ fn read_iron(element: Element, bar: F64) -> Iron {
   expect element.get("fill") == "none" and is_dark(element.get("stroke"))
   Iron { name: element.title, dots: element.dots(bar / 12.0) }
 }
+
+fn read_band(element: Element) -> Band {
+  transform = element.get("transform")
+  (place, turn) = (between(transform, "translate(", ")"), between(transform, "rotate(", ")"))
+  expect transform == "translate({place}) rotate({turn})"
+  expect not is_dark(element.get("fill")) and not is_pale(element.get("fill"))
+  [x, y] = numbers(place) else panic("it isn't a place")
+  angle = number(turn).to_radians()
+  low = vec2(element.number("x"), element.number("y"))
+  high = low + vec2(element.number("width"), element.number("height"))
+  Band { at: vec2(x, y), axis: vec2(angle.cos(), angle.sin()), low, high }
+}
+
+fn Band.place(self, offset: Dot) -> Dot { @at + offset.rotate(@axis) }
 
 fn channels(colour: Str) -> List<Int> {
   expect colour.size == 7 and colour.starts_with("#")
@@ -87,6 +104,35 @@ fn expect_fastened(job: Job, irons: [Iron], collars: [Dot]) {
   }
 
   expect loose.is_empty()
+}
+
+// Expects the bar to pass through the band, square to it, and returns how far along it passes.
+fn crossing(band: Band, iron: Iron) -> F64 {
+  nearest = iron.dots.find_min_by(dot => apart(dot, band.at)) else panic("a bar has dots")
+  heading = (iron.dots[nearest + 1] - iron.dots[nearest - 1]).normalize_or_zero()
+  expect heading.dot(band.axis).abs() < 0.05
+  band.axis.dot(iron.dots[nearest] - band.at)
+}
+
+// A collar goes round both of the bars that it holds, and stands a little proud of each.
+fn expect_wrapped(job: Job, irons: [Iron], band: Band) {
+  bar = job.bar
+  held = irons.filter(iron => iron.is_within(band.at, bar / 2.0 + 0.1))
+  middles = held.map(iron => crossing(band, iron)).sorted_by(middle => middle)
+  expect band.low.y == -band.high.y and bar / 2.0 <= band.high.y <= bar
+
+  // The frame is behind the band's middle, and is two and a half bars thick.
+  (back, front) = match middles {
+    [only] => (-2.5 * bar, only + bar / 2.0)
+    [first, second] => (first - bar / 2.0, second + bar / 2.0)
+    else => panic("a collar holds one scroll or two")
+  }
+
+  expect back - bar / 2.0 < band.low.x < back and front < band.high.x < front + bar / 2.0
+  expect job.inside_by(band.place(vec2(band.high.x, 0.0))) > 0.0
+  if held.size == 1 {
+    expect job.inside_by(band.place(vec2(band.low.x, 0.0))) < -2.5 * bar
+  }
 }
 
 fn expect_listed(irons: [Iron], list: Str) {
@@ -167,11 +213,8 @@ fn expect_caption(job: Job, picture: Picture, list: Str) {
 pub fn inspect(job: Job, source: Str, list: Str) {
   picture = read_picture(source)
   irons = of_class(picture, "scroll").map(element => read_iron(element, job.bar))
-  collars = of_class(picture, "collar").map(element => {
-    place = numbers(between(element.get("transform"), "translate(", ")"))
-    vec2(place[0], place[1])
-  })
-
+  bands = of_class(picture, "collar").map(read_band)
+  collars = bands.map(band => band.at)
   marks = of_class(picture, "gap")
     .map(element => (vec2(element.number("cx"), element.number("cy")), element.number("r")))
 
@@ -181,6 +224,12 @@ pub fn inspect(job: Job, source: Str, list: Str) {
   expect_no_overlap(job, irons)
   expect_mirrored(irons)
   expect_fastened(job, irons, collars)
+  for band in bands {
+    expect_wrapped(job, irons, band)
+    expect [band.low, band.high].all(corner => picture.shows(band.place(corner), 0.0))
+    expect collars.has(band.at * vec2(-1.0, 1.0))
+  }
+
   expect_listed(irons, list)
   expect_gaps_marked(job, irons, marks)
 }
