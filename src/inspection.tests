@@ -50,6 +50,10 @@ fn is_pale(colour: Str) -> Bool { channels(colour).all(level => level > 220) }
 fn Iron.size(self) -> F64 { number(@name[1..]) }
 fn Iron.is_within(self, p: Dot, range: F64) -> Bool { @dots.any(dot => apart(dot, p) <= range) }
 
+fn Iron.farthest_from(self, p: Dot) -> Dot {
+  @dots.max_by(dot => (dot - p).length_squared()) else panic("a bar has dots")
+}
+
 fn Job.inside_by(self, p: Dot) -> F64 {
   (half, up, rise) = (F64(@width) / 2.0, -p.y, F64(@arch))
   boxed = min(half - p.x.abs(), min(up, F64(@height) - up))
@@ -81,6 +85,29 @@ fn expect_mirrored(irons: [Iron]) {
     expect twins.size == 1
     for i, dot in iron.dots { expect apart(twins[0].dots[i], dot * vec2(-1.0, 1.0)) < 0.01 }
   }
+}
+
+// A scroll is one of the smith's forms, and has the size and the shape that its name says.
+fn expect_form(job: Job, iron: Iron) {
+  expect job.sizes.words().has(iron.name)
+
+  // A C is its own reflection, and an S is the same after half a turn.
+  (first, last) = (iron.dots[0], iron.dots[iron.dots.size - 1])
+  (middle, axis) = ((first + last) / 2.0, (last - first).normalize_or_zero())
+  for i in 0..iron.dots.size by 50 {
+    offset = iron.dots[i] - middle
+    image = if iron.name.starts_with("C") {
+      offset - axis * (2.0 * offset.dot(axis))
+    } else {
+      -offset
+    }
+
+    expect iron.is_within(middle + image, job.bar / 12.0)
+  }
+
+  var end = first
+  for _ in 0..20 { end = iron.farthest_from(end) }
+  expect (apart(end, iron.farthest_from(end)) + job.bar - iron.size()).abs() < job.bar / 50.0
 }
 
 fn expect_fastened(job: Job, irons: [Iron], collars: [Dot]) {
@@ -135,15 +162,55 @@ fn expect_wrapped(job: Job, irons: [Iron], band: Band) {
   }
 }
 
-fn expect_listed(irons: [Iron], list: Str) {
-  expect between(list, "\nAll ", "\n").words().first() == "{irons.size}"
-  for iron in irons {
-    row = between(list, "\n{iron.name} ", "\n").words().map(word => number(word))
-    var length = 0.0
-    for i in 1..iron.dots.size { length += apart(iron.dots[i - 1], iron.dots[i]) }
-    expect row[0] == F64(irons.count(other => other.name == iron.name))
-    expect length - 0.1 <= row[1] <= length + 1.1
+// Expects a row for each form that's drawn and no other, longest first, and then their totals.
+fn expect_bars_listed(irons: [Iron], list: Str) {
+  rows = between(list, "Total (mm)\n", "\nAll ").lines().map(line => line.words().list())
+  var lengths = List<F64>(), total = 0.0
+  for row in rows {
+    [name, count, length, metal] = row else panic("a row has four columns")
+    drawn = irons.filter(iron => iron.name == name)
+    expect drawn.size > 0 and count == "{drawn.size}"
+    expect number(metal) == number(count) * number(length)
+    for iron in drawn {
+      var measured = 0.0
+      for i in 1..iron.dots.size { measured += apart(iron.dots[i - 1], iron.dots[i]) }
+      expect measured - 0.1 <= number(length) <= measured + 1.1
+    }
+
+    lengths.push(number(length))
+    total += number(metal)
   }
+
+  expect irons.all(iron => rows.count(row => row[0] == iron.name) == 1)
+  expect lengths.reversed().is_sorted()
+  expect numbers(between(list, "\nAll ", "\n")) == [F64(irons.size), total]
+}
+
+fn expect_summary(job: Job, collars: [Dot], marks: [(Dot, F64)], list: Str) {
+  arch: Text = if job.arch > 0 { " arch {job.arch} mm," } else { "" }
+  expect list.starts_with("Frame {job.width} x {job.height} mm,{arch} bar {job.bar} mm\n")
+
+  on_frame = collars.count(at => job.inside_by(at).abs() <= 0.1)
+  expect between(list, "\nCollars: ", "\n")
+    == "{collars.size} ({on_frame} to the frame, {collars.size - on_frame} between scrolls)"
+
+  gaps: Text = match marks.map(((_, radius)) => 2.0 * radius).max() {
+    some(widest) => "{marks.size} marked, the widest {widest} mm"
+    none => "none"
+  }
+
+  expect list.ends_with("\nGaps over {job.gap} mm: {gaps}\n")
+}
+
+// A mark can be seen, and has its diameter written in it, unless its mirror image has that.
+fn read_mark(picture: Picture, index: Int) -> (Dot, F64) {
+  (ball, label) = (picture.elements[index], picture.elements[index + 1])
+  (centre, radius) = (vec2(ball.number("cx"), ball.number("cy")), ball.number("r"))
+  expect not is_pale(ball.get("stroke")) and ball.number("stroke-width") > 0.0
+  expect not is_pale(label.get("fill")) and ball.number("fill-opacity") > 0.1
+  expect vec2(label.number("x"), label.number("y")) == centre
+  expect label.text == "{2.0 * radius}" or label.text == "" and -radius / 2.0 < centre.x < 0.0
+  (centre, radius)
 }
 
 fn expect_gaps_marked(job: Job, irons: [Iron], marks: [(Dot, F64)]) {
@@ -151,6 +218,10 @@ fn expect_gaps_marked(job: Job, irons: [Iron], marks: [(Dot, F64)]) {
     // A mark's diameter is rounded up, by less than a millimetre.
     expect 2.0 * radius > F64(job.gap) and job.inside_by(centre) >= radius - 0.51
     expect not irons.any(iron => iron.is_within(centre, radius - 0.51 + job.bar / 2.0))
+
+    // No wider ball would pass there.
+    expect job.inside_by(centre) <= radius
+      or irons.any(iron => iron.is_within(centre, radius + 0.01 + 0.505 * job.bar))
   }
 
   ball = F64(job.gap) / 2.0 + 0.01  // The drawing is rounded, and dots aren't quite a curve.
@@ -215,14 +286,17 @@ pub fn inspect(job: Job, source: Str, list: Str) {
   irons = of_class(picture, "scroll").map(element => read_iron(element, job.bar))
   bands = of_class(picture, "collar").map(read_band)
   collars = bands.map(band => band.at)
-  marks = of_class(picture, "gap")
-    .map(element => (vec2(element.number("cx"), element.number("cy")), element.number("r")))
+  var marks = List<(Dot, F64)>()
+  for index, element in picture.elements {
+    if element.get("class") == "gap" { marks.push(read_mark(picture, index)) }
+  }
 
-  expect irons.size > 0 and list.contains("Collars: {collars.size} ")
+  expect irons.size > 0
   expect_frame(job, picture)
   expect_caption(job, picture, list)
   expect_no_overlap(job, irons)
   expect_mirrored(irons)
+  for iron in irons { expect_form(job, iron) }
   expect_fastened(job, irons, collars)
   for band in bands {
     expect_wrapped(job, irons, band)
@@ -230,6 +304,7 @@ pub fn inspect(job: Job, source: Str, list: Str) {
     expect collars.has(band.at * vec2(-1.0, 1.0))
   }
 
-  expect_listed(irons, list)
+  expect_bars_listed(irons, list)
+  expect_summary(job, collars, marks, list)
   expect_gaps_marked(job, irons, marks)
 }
