@@ -164,7 +164,18 @@ fn draft(order: Order, edit rng: random.Rng) -> Draft {
 // Early scrolls can leave a hole that's too wide for the smith and too small for a pair, most often
 // on the centre line. So this starts again a few times, and keeps the draft whose widest gap is
 // least.
-pub fn design(order: Order) -> Gate {
+fn best_draft(order: Order) -> Draft {
+  claim any draft(_, _) returned made { identical(made, result) }
+  claim every draft(_, _) returned made { result.widest_gap <= made.widest_gap }
+
+  // It goes on just while gaps remain and it has drafts left.
+  claim before draft(_, _) {
+    every draft(_, _) returned made { made.widest_gap > order.gap_limit }
+  }
+
+  claim draft.calls.size <= order.drafts
+  claim result.widest_gap <= order.gap_limit or draft.calls.size == order.drafts
+
   var rng = random.new(order.seed)
   var best = draft(order, edit rng)
   for _ in 1..order.drafts {
@@ -173,5 +184,7 @@ pub fn design(order: Order) -> Gate {
     if next.widest_gap < best.widest_gap { best = next }
   }
 
-  best.gate
+  best
 }
+
+pub fn design(order: Order) -> Gate { best_draft(order).gate }

@@ -30,3 +30,38 @@ test "a seed repeats its design, and another seed gives another" {
 test "nothing is added if no gap is too wide, or no scroll fits" {
   expect design(each(order_of("C300", 700), order_of("C2000"))).pairs.is_empty()
 }
+
+test "the draft that's kept is the first that closes every gap, or else the first of the best" {
+  set_time_limit(120s)
+  (gap_limit, seed) = each((60, 1), (90, 1))
+  small = Order { ..order_of("S160 C240"), frame: Frame { width: 500, height: 500 } }
+  order = Order { ..small, gap_limit, seed, drafts: 6 }
+
+  // This measures each finished draft afresh.
+  var rng = random.new(order.seed), made = List<Gate>(), widest = List<Int>()
+  for _ in 0..order.drafts {
+    gate = draft(order, edit rng).gate
+    widest.push(Survey.of(gate).samples.map(gap => gap.width).max() else panic("it has samples"))
+    made.push(gate)
+  }
+
+  // These seeds were chosen so that neither the first draft nor the last is the one to keep.
+  best = widest.find_min_by(width => max(width, order.gap_limit)) else panic("there are drafts")
+  expect 0 < best < order.drafts - 1
+  expect design(order) == made[best]
+}
+
+test "each pair narrows a gap that was over the limit" {
+  order = order_of("C300 S200 C100", each(70, 150))
+  var survey = Survey.of(Gate.new(order.frame, order.bar))
+  for pair in design(order).pairs {
+    before = copy survey.samples
+    survey.add(pair.right)
+    var narrowed = 0
+    for i, gap in before {
+      if gap.width > order.gap_limit and survey.samples[i].width < gap.width { narrowed += 1 }
+    }
+
+    expect narrowed > 0
+  }
+}

@@ -22,6 +22,35 @@ test "it saves the drawing, and prints the list that's under it" with scenarios 
   })
 }
 
+fn drawing_for(rest: Str) -> Text {
+  expect run(rest).exit_code == 0
+  read_file("gate.svg") else panic("it was saved")
+}
+
+test "each seed gives its own design, and the default is 1" with scenarios {
+  with_tool(() => {
+    seeds = [1, 2, 3, 0, -1, 4_294_967_297, Int.max_value(), Int.min_value()]
+    pictures = seeds.map(seed => drawing_for("C240 S160 --drafts 1 --seed {seed}"))
+    expect Set.of(pictures).size == seeds.size
+    expect drawing_for("C240 S160 --drafts 1") == pictures[0]
+  })
+}
+
+// With these seeds, the fourth or the fifth draft is better than all before it.
+test "it makes as many drafts as it's asked for, and the default is 4" with scenarios {
+  with_tool(() => {
+    (seed, better) = each((3, 4), (1, 5))
+    order = "C240 S160 --gap 60 --seed {seed}"
+    widest = [better - 1, better].map(drafts => {
+      line = run("{order} --drafts {drafts}").stdout.cut_text("the widest ").1 else ""
+      line.trim_suffix(" mm\n").to_int() else panic("gaps remain")
+    })
+
+    expect widest[1] < widest[0]
+    expect drawing_for(order) == drawing_for("{order} --drafts 4")
+  })
+}
+
 test "a frame with no wide gap stays empty" with scenarios {
   with_tool(() => { expect run("C240 --gap 500").stdout.contains("Collars: 0 ") })
 }
