@@ -11,7 +11,7 @@ fn cuts(gate: Gate) -> List<Cut> {
   claim result.sum(cut => cut.count) == 2 * gate.pairs.size
 
   var all = List<Cut>()
-  for scroll in gate.scrolls() {
+  for scroll in gate.scrolls {
     if all.find_where(cut => cut.form == scroll.form) is some(at) {
       all[at].count += 1
     } else {
@@ -41,8 +41,8 @@ fn gap_line(marks: [Gap], limit: Length) -> Text {
 pub fn text(gate: Gate, marks: [Gap], limit: Length) -> Text {
   frame = gate.frame
   arch: Text = if frame.rise > 0 { ", arch {frame.rise} mm" } else { "" }
-  collars = gate.collars()
-  on_frame = collars.count(collar => collar.support is :frame)
+  collars = gate.collars
+  on_frame = collars.count(collar => collar.other is none)
   """
     Frame {frame.width} x {frame.height} mm{arch}, bar {gate.bar} mm
 

@@ -14,7 +14,7 @@ test "with a small enough form, every gap is closed" {
   order = order_of("C300 S300 C180 C100", seed: each(1, 2, 3))
   gate = design(order)
   expect gaps.marks_for(gate, 100) == []
-  expect gate.scrolls().all(scroll => order.forms.has(scroll.form))
+  expect gate.scrolls.all(scroll => order.forms.has(scroll.form))
 }
 
 test "the first scroll is the one that closes more" {

@@ -4,7 +4,7 @@ import ./arcs { Point, point }
 import ./cut_list
 import ./frames { Frame }
 import ./gaps { Gap }
-import ./gates { Fastening, Gate }
+import ./gates { Collar, Gate }
 import ./scrolls { Bar, Length, Scroll }
 
 const paper = "#faf6ec"
@@ -46,8 +46,8 @@ fn scroll_shape(scroll: Scroll) -> Html {
 }
 
 // A collar is a band across both bars, which stands a little proud of each.
-fn collar_shape(collar: Fastening, bar: Bar) -> Html {
-  behind = if collar.support is :frame { frame_thickness(bar) } else { bar }
+fn collar_shape(collar: Collar, bar: Bar) -> Html {
+  behind = if collar.other is none { frame_thickness(bar) } else { bar }
   lip = 0.35 * bar
   degrees = (-collar.across.y).atan2(collar.across.x).to_degrees()
   place = "translate({coordinates(collar.at)}) rotate({number(degrees)})"
@@ -61,7 +61,7 @@ fn collar_shape(collar: Fastening, bar: Bar) -> Html {
 fn collar_shapes(gate: Gate) -> List<Html> {
   claim result.size == gate.pairs.sum(pair => gates.collars_needed(pair.fastenings))
 
-  gate.collars().map(collar => collar_shape(collar, gate.bar))
+  gate.collars.map(collar => collar_shape(collar, gate.bar))
 }
 
 // A mark is the ball that would pass, labelled with its diameter.
@@ -109,7 +109,7 @@ pub fn svg(gate: Gate, marks: [Gap], limit: Length) -> Text {
     <g fill='{red}' font-family='sans-serif' text-anchor='middle'>
     {marks.map(mark_shape)}</g>
     <g fill='none' stroke='{iron}' stroke-width='{number(gate.bar)}' stroke-linecap='round'>
-    {gate.scrolls().map(scroll_shape)}</g>
+    {gate.scrolls.map(scroll_shape)}</g>
     <g fill='{brass}' stroke='{iron}' stroke-width='{number(gate.bar / 8.0)}'>
     {collar_shapes(gate)}</g>
     <g fill='{iron}' font-family='monospace' font-size='{number(font_size)}'>

@@ -17,7 +17,7 @@ fn plain_width(all: [Scroll], x: Int, y: Int) -> F64 {
 
 test "every wide sample of either half is under a mark, and each mark has its true width" {
   gate = two_pair_gate()
-  all = gate.scrolls()
+  all = gate.scrolls
   limit = each(1, 40, 100, 250)
   marks = marks_for(gate, limit)
   for mark in marks {

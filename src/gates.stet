@@ -12,8 +12,12 @@ pub type Support = frame | twin | pair(Size)
 // `at` is where the iron touches, and `across` is the unit vector from the support to the scroll.
 pub data Fastening { at: Point, across: Point, support: Support }
 
-// Only the right scroll and its fastenings are kept. The left one is their mirror image.
+// A pair is given by its right scroll and that one's fastenings. The left is their mirror image.
 pub data Pair { right: Scroll, fastenings: List<Fastening> }
+
+// A fastening in the whole gate. It holds one of the gate's scrolls to another, or to the frame if
+// there's no other. `across` leads from the other to the scroll.
+pub data Collar { at: Point, across: Point, scroll: Int, other: Int? }
 
 pub type Refusal =
   | out_of_bounds
@@ -23,27 +27,48 @@ pub type Refusal =
   | not_connected
   | no_room_for_collar
 
-pub type Gate { pub readonly frame: Frame, pub readonly bar: Bar, pub readonly pairs: List<Pair> }
-  // No scroll overlaps the frame, the other half of the gate or another scroll.
-  claim every pair in @pairs { is_in_bounds(pair.right, @frame, @bar) }
+// The search builds on the pairs. The scrolls and the collars are those of both halves, and are
+// what's drawn and listed, so the rules are stated of them.
+pub type Gate {
+  pub readonly frame: Frame,
+  pub readonly bar: Bar,
+  pub readonly pairs: List<Pair>,
+  pub readonly scrolls: List<Scroll>,
+  pub readonly collars: List<Collar>,
+}
+  // Each pair's right scroll is followed by its mirror image, and there are no others.
+  claim @scrolls.size == 2 * @pairs.size
   claim every i, pair in @pairs {
-    every j in 0..i { not pair.right.overlaps(@pairs[j].right, @bar) }
+    identical(@scrolls[2 * i], pair.right) and identical(@scrolls[2 * i + 1], pair.right.mirrored())
   }
-  // Each scroll has two separate fastenings, and the iron touches at every fastening.
-  claim every pair in @pairs { pair.has_separate_fastenings() }
-  claim every pair in @pairs {
-    every fastening in pair.fastenings { touches(fastening, pair.right, @frame, @bar, @pairs) }
+  // Twins share a collar, and any other fastening takes one on each side.
+  claim @collars.size == @pairs.sum(pair => collars_needed(pair.fastenings))
+  claim every collar in @collars {
+    collar.is_between_twins() or any image in @collars { is_mirror_image(collar, image) }
   }
+  // No scroll overlaps the frame, the centre line or another scroll.
+  claim every scroll in @scrolls { is_inside(scroll, @frame, @bar) }
+  claim every pair in @pairs { is_right_of_centre(pair.right, @bar) }
+  claim every i, scroll in @scrolls {
+    every j in 0..i { not scroll.overlaps(@scrolls[j], @bar) }
+  }
+  // The iron touches at every collar, and each scroll has two collars that are well apart.
+  claim every collar in @collars { collar.touches(@frame, @bar, @scrolls) }
+  claim every i, scroll in @scrolls { hangs_on_two(i, scroll.form, @collars) }
   // Each scroll hangs on the frame, or on a scroll that was there before it.
-  claim every i, pair in @pairs { pair.fastenings.any(fastening => fastening.is_anchor_for(i)) }
+  claim every i in 0..@scrolls.size { @collars.any(collar => collar.anchors(i)) }
 
-pub fn Gate.new(frame: Frame, bar: Bar) -> Gate { Gate { frame, bar, pairs: [] } }
+pub fn Gate.new(frame: Frame, bar: Bar) -> Gate {
+  Gate { frame, bar, pairs: [], scrolls: [], collars: [] }
+}
 
-// Whether the scroll's iron stays inside the right half of the frame.
-fn is_in_bounds(scroll: Scroll, frame: Frame, bar: Bar) -> Bool {
+fn is_inside(scroll: Scroll, frame: Frame, bar: Bar) -> Bool {
+  scroll.arcs.all(arc => frame.contains(arc, bar / 2.0))
+}
+
+fn is_right_of_centre(scroll: Scroll, bar: Bar) -> Bool {
   scroll.arcs.all(
-    arc => frame.contains(arc, bar / 2.0)
-      and centre_line.clearance(arc.farthest_along(-centre_line.inward)) >= bar / 2.0
+    arc => centre_line.clearance(arc.farthest_along(-centre_line.inward)) >= bar / 2.0
   )
 }
 
@@ -51,141 +76,202 @@ fn is_on_face(at: Point, scroll: Scroll, bar: Bar) -> Bool {
   (scroll.distance_to(at) - bar / 2.0).abs() <= touch_tolerance
 }
 
-fn touches(fastening: Fastening, scroll: Scroll, frame: Frame, bar: Bar, pairs: [Pair]) -> Bool {
-  is_on_face(fastening.at, scroll, bar) and match fastening.support {
-    :frame => frame.clearance(fastening.at).abs() <= touch_tolerance
-    :twin => fastening.at.x == 0.0
-    :pair(index) => index < pairs.size and is_on_face(fastening.at, pairs[index].right, bar)
+fn Collar.holds(self, index: Int) -> Bool { @scroll == index or @other == index }
+
+fn Collar.is_between_twins(self) -> Bool { @other is some(other) and other / 2 == @scroll / 2 }
+
+spec fn is_mirror_image(a: Collar, b: Collar) -> Bool {
+  identical(b.at, mirror(a.at)) and identical(b.across, mirror(a.across))
+}
+
+fn Collar.touches(self, frame: Frame, bar: Bar, scrolls: [Scroll]) -> Bool {
+  if @is_between_twins() and @at.x != 0.0 { return false }
+  0 <= @scroll < scrolls.size and is_on_face(@at, scrolls[@scroll], bar) and match @other {
+    none => frame.clearance(@at).abs() <= touch_tolerance
+    some(other) =>
+      other != @scroll and 0 <= other < scrolls.size and is_on_face(@at, scrolls[other], bar)
   }
 }
 
 // Two collars that are closer than this act as one hinge.
 pub fn least_separation(form: Form) -> F64 { F64(form.size) / 3.0 }
 
-fn Pair.has_separate_fastenings(self) -> Bool {
-  separation = least_separation(@right.form)
-  for i, fastening in @fastenings {
-    if @fastenings[..i].any(other => distance(fastening.at, other.at) >= separation) { return true }
+fn has_separate_collars(index: Int, form: Form, collars: [Collar]) -> Bool {
+  claim result == hangs_on_two(index, form, collars)
+
+  for i, a in collars {
+    if not a.holds(index) { continue }
+    if collars[..i].any(b => b.holds(index) and distance(a.at, b.at) >= least_separation(form)) {
+      return true
+    }
   }
 
   false
 }
 
-// Whether this fastens the pair at `index` to the frame or to an earlier pair.
-fn Fastening.is_anchor_for(self, index: Int) -> Bool {
-  match @support {
-    :frame => true
-    :twin => false
-    :pair(other) => other < index
+spec fn hangs_on_two(index: Int, form: Form, collars: [Collar]) -> Bool {
+  any i, a in collars {
+    any j, b in collars {
+      j < i and a.holds(index) and b.holds(index) and distance(a.at, b.at) >= F64(form.size) / 3.0
+    }
+  }
+}
+
+// Whether this fastens the scroll at `index` to the frame or to a scroll of an earlier pair.
+fn Collar.anchors(self, index: Int) -> Bool {
+  @scroll == index and match @other {
+    none => true
+    some(other) => other / 2 < index / 2
   }
 }
 
 // A collar between two scrolls fits in a circle of this radius.
 pub fn collar_radius(bar: Bar) -> F64 { 1.6 * bar }
 
-fn Gate.is_in_way(self, scroll: Scroll, collar: Point) -> Bool {
-  range = collar_radius(@bar) + @bar / 2.0
-  scroll.is_near(collar, range) and scroll.distance_to(collar) < range
+fn is_in_way(scroll: Scroll, collar: Collar, bar: Bar) -> Bool {
+  range = collar_radius(bar) + bar / 2.0
+  scroll.is_near(collar.at, range) and scroll.distance_to(collar.at) < range
 }
 
-// Whether a new collar would be clear of the other collars, and of all iron that it doesn't hold.
-fn Gate.has_room_for(self, collar: Fastening) -> Bool {
-  radius = collar_radius(@bar)
-  if collar.support is not :frame and @frame.clearance(collar.at) < radius { return false }
-  if collar.support is not :twin and collar.at.x < radius { return false }
-  for index, pair in @pairs {
-    if collar.support != :pair(index) and @is_in_way(pair.right, collar.at) { return false }
-    if pair.fastenings.any(other => @collars_clash(collar, other)) { return false }
+fn collars_clash(a: Collar, b: Collar, bar: Bar) -> Bool {
+  distance(a.at, b.at) < 2.0 * collar_radius(bar)
+}
+
+// Whether a collar is clear of all the iron that it doesn't hold.
+fn Collar.has_room(self, frame: Frame, bar: Bar, scrolls: [Scroll]) -> Bool {
+  if @other is not none and frame.clearance(@at) < collar_radius(bar) { return false }
+  for index, scroll in scrolls {
+    if not @holds(index) and is_in_way(scroll, self, bar) { return false }
   }
 
   true
 }
 
-fn Gate.collars_clash(self, a: Fastening, b: Fastening) -> Bool {
-  distance(a.at, b.at) < 2.0 * collar_radius(@bar)
-}
+// Returns the rule that's broken by the last two scrolls, or by the collars from `first` on.
+fn broken_rule(
+  frame: Frame,
+  bar: Bar,
+  scrolls: [Scroll],
+  collars: [Collar],
+  first: Int,
+) -> Refusal? {
+  require scrolls.size >= 2, 0 <= first <= collars.size
 
-fn Gate.leaves_room_for_collars(self, pair: Pair) -> Bool {
-  for i, collar in pair.fastenings {
-    if not @has_room_for(collar) { return false }
-    if pair.fastenings[..i].any(other => @collars_clash(collar, other)) { return false }
+  claim if result is none {
+    every i in scrolls.size - 2..scrolls.size {
+      is_inside(scrolls[i], frame, bar)
+        and every j in 0..i { not scrolls[i].overlaps(scrolls[j], bar) }
+        and hangs_on_two(i, scrolls[i].form, collars)
+        and collars.any(collar => collar.anchors(i))
+    }
   }
 
-  not @pairs.any(earlier => earlier.fastenings.any(collar => @is_in_way(pair.right, collar.at)))
-}
-
-// Adds the pair, or returns why it can't be added.
-pub fn Gate.add(edit self, pair: Pair) -> Refusal? {
-  claim identical(@pairs, if result is none { old @pairs + [pair] } else { old @pairs })
-
-  if not is_in_bounds(pair.right, @frame, @bar) { return :out_of_bounds }
-  if @pairs.any(earlier => pair.right.overlaps(earlier.right, @bar)) { return :overlaps }
-  if not pair.fastenings.all(fastening => touches(fastening, pair.right, @frame, @bar, @pairs)) {
-    return :not_touching
+  claim if result is none {
+    every i in first..collars.size { collars[i].touches(frame, bar, scrolls) }
   }
 
-  if not pair.has_separate_fastenings() { return :no_separate_fastenings }
-  if not pair.fastenings.any(fastening => fastening.is_anchor_for(@pairs.size)) {
-    return :not_connected
+  right = scrolls.size - 2
+  added = collars[first..]
+  for i in right..scrolls.size {
+    if not is_inside(scrolls[i], frame, bar) { return :out_of_bounds }
+    if scrolls[..i].any(other => scrolls[i].overlaps(other, bar)) { return :overlaps }
   }
 
-  if not @leaves_room_for_collars(pair) { return :no_room_for_collar }
-  @pairs.push(pair)
+  if not added.all(collar => collar.touches(frame, bar, scrolls)) { return :not_touching }
+  for i in right..scrolls.size {
+    if not has_separate_collars(i, scrolls[i].form, added) { return :no_separate_fastenings }
+    if not added.any(collar => collar.anchors(i)) { return :not_connected }
+  }
+
+  for i in first..collars.size {
+    if not collars[i].has_room(frame, bar, scrolls) { return :no_room_for_collar }
+    if collars[..i].any(other => collars_clash(collars[i], other, bar)) {
+      return :no_room_for_collar
+    }
+  }
+
+  for scroll in scrolls[right..] {
+    if collars[..first].any(collar => is_in_way(scroll, collar, bar)) { return :no_room_for_collar }
+  }
+
   none
 }
 
-// Whether a chain of fastenings leads from the pair at `index` to the frame.
-pub spec fn reaches_frame(pairs: [Pair], index: Int) -> Bool {
-  decreases index
+// Adds both scrolls of the pair and their collars, or returns why they can't be added.
+pub fn Gate.add(edit self, pair: Pair) -> Refusal? {
+  claim identical(@pairs, if result is none { old @pairs + [pair] } else { old @pairs })
+  claim if result is not none { identical(self, old self) }
 
-  0 <= index < pairs.size and any fastening in pairs[index].fastenings {
-    match fastening.support {
-      :frame => true
-      :twin => false
-      :pair(other) => other < index and reaches_frame(pairs, other)
-    }
+  if not is_right_of_centre(pair.right, @bar) { return :out_of_bounds }
+  (right, first_collar) = (@scrolls.size, @collars.size)
+  @scrolls.push(pair.right)
+  @scrolls.push(pair.right.mirrored())
+  @collars.append(pair.collars(right))
+  if broken_rule(@frame, @bar, @scrolls, @collars, first_collar) is some(refusal) {
+    @scrolls.truncate(right)
+    @collars.truncate(first_collar)
+    return refusal
   }
-}
 
-pub proof fn every_scroll_reaches_the_frame(gate: Gate) {
-  claim every index in 0..gate.pairs.size { reaches_frame(gate.pairs, index) }
-}
-
-// No scroll swings on a single collar.
-pub proof fn every_scroll_has_two_collars(gate: Gate) {
-  claim every pair in gate.pairs { pair.fastenings.size >= 2 }
-}
-
-// Returns the scrolls of both halves.
-pub fn Gate.scrolls(self) -> List<Scroll> {
-  claim result.size == 2 * @pairs.size
-
-  @pairs.map(pair => pair.right) + @pairs.map(pair => pair.right.mirrored())
-}
-
-// Returns the fastenings of both halves, each of which takes one collar. Twins share theirs.
-pub fn Gate.collars(self) -> List<Fastening> {
-  claim result.size == @pairs.sum(pair => collars_needed(pair.fastenings))
-
-  var collars = List<Fastening>()
-  for pair in @pairs { collars.append(pair.collars()) }
-  collars
+  @pairs.push(pair)
+  none
 }
 
 pub spec fn collars_needed(fastenings: [Fastening]) -> Int {
   fastenings.sum(fastening => if fastening.support is :twin { 1 } else { 2 })
 }
 
-fn Pair.collars(self) -> List<Fastening> {
-  claim result.size == collars_needed(@fastenings)
+// Returns the collars of both scrolls, given the right one's place among the gate's scrolls.
+fn Pair.collars(self, right: Size) -> List<Collar> {
+  proved require right % 2 == 0
 
-  var collars = List<Fastening>()
-  for right in @fastenings {
-    collars.push(right)
-    if right.support is not :twin {
-      collars.push(Fastening { ..right, at: mirror(right.at), across: mirror(right.across) })
+  claim result.size == collars_needed(@fastenings)
+  claim every collar in result {
+    collar.is_between_twins() or any image in result { is_mirror_image(collar, image) }
+  }
+
+  var collars = List<Collar>()
+  for Fastening { at, across, support } in @fastenings {
+    other: Int? = match support {
+      :frame => none
+      :twin => right + 1
+      :pair(index) => 2 * index
     }
+
+    collars.push(Collar { at, across, scroll: right, other })
+    if support is :twin { continue }
+    collars.push(Collar {
+      at: mirror(at),
+      across: mirror(across),
+      scroll: right + 1,
+      other: other.map(index => index + 1),
+    })
   }
 
   collars
+}
+
+// Whether a chain of collars leads from the scroll at `index` to the frame.
+pub spec fn reaches_frame(collars: [Collar], index: Int) -> Bool {
+  decreases index
+
+  index >= 0 and any collar in collars {
+    collar.scroll == index and match collar.other {
+      none => true
+      some(other) => other < index and reaches_frame(collars, other)
+    }
+  }
+}
+
+pub proof fn every_scroll_reaches_the_frame(gate: Gate) {
+  claim every index in 0..gate.scrolls.size { reaches_frame(gate.collars, index) }
+}
+
+// No scroll swings on a single collar.
+pub proof fn every_scroll_has_two_collars(gate: Gate) {
+  claim every index in 0..gate.scrolls.size {
+    any i, a in gate.collars {
+      any j, b in gate.collars { i != j and a.holds(index) and b.holds(index) }
+    }
+  }
 }

@@ -5,9 +5,11 @@ fn refusal(take gate: Gate, pair: Pair) -> Refusal? { gate.add(pair) }
 
 test "twins share a collar, and other fastenings take one on each side" {
   gate = two_pair_gate()
-  expect gate.scrolls().map(scroll => scroll.centre.x) == [150.0, 150.0, -150.0, -150.0]
-  expect gate.collars().map(collar => collar.at.x)
+  expect gate.scrolls.map(scroll => scroll.centre.x) == [150.0, -150.0, 150.0, -150.0]
+  expect gate.collars.map(collar => collar.at.x)
     == [0.0, 300.0, -300.0, 0.0, 300.0, -300.0, 150.0, -150.0]
+  expect gate.collars.map(collar => (collar.scroll, collar.other else -1))
+    == [(0, 1), (0, -1), (1, -1), (2, 3), (2, -1), (3, -1), (2, 0), (3, 1)]
 }
 
 test "a scroll can't cross the frame or the centre line" {
@@ -31,6 +33,12 @@ test "a fastening has to be on the support that it names" {
   var pair = level_pair(400.0)
   (index, support) = each((0, Support.frame), (1, Support.twin), (1, Support.pair(0)))
   pair.fastenings[index].support = support
+  expect refusal(empty_gate(), pair) == :not_touching
+}
+
+test "a collar that twins share is on the centre line" {
+  var pair = level_pair(400.0)
+  pair.fastenings[0].at.x = 0.01
   expect refusal(empty_gate(), pair) == :not_touching
 }
 
