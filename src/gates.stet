@@ -57,6 +57,12 @@ pub type Gate {
   claim every i, scroll in @scrolls { hangs_on_two(i, scroll.form, @collars) }
   // Each scroll hangs on the frame, or on a scroll that was there before it.
   claim every i in 0..@scrolls.size { @collars.any(collar => collar.anchors(i)) }
+  // Each collar is clear of the other collars, and of the frame and the scrolls that it doesn't
+  // hold.
+  claim every i, collar in @collars {
+    every j in 0..i { not collars_clash(collar, @collars[j], @bar) }
+  }
+  claim every collar in @collars { collar.is_clear_of_iron(@frame, @bar, @scrolls) }
 
 pub fn Gate.new(frame: Frame, bar: Bar) -> Gate {
   Gate { frame, bar, pairs: [], scrolls: [], collars: [] }
@@ -137,8 +143,14 @@ fn collars_clash(a: Collar, b: Collar, bar: Bar) -> Bool {
   distance(a.at, b.at) < 2.0 * collar_radius(bar)
 }
 
-// Whether a collar is clear of all the iron that it doesn't hold.
+spec fn Collar.is_clear_of_iron(self, frame: Frame, bar: Bar, scrolls: [Scroll]) -> Bool {
+  (@other is none or not frame.clearance(@at) < collar_radius(bar))
+    and every index, scroll in scrolls { @holds(index) or not is_in_way(scroll, self, bar) }
+}
+
 fn Collar.has_room(self, frame: Frame, bar: Bar, scrolls: [Scroll]) -> Bool {
+  claim result == @is_clear_of_iron(frame, bar, scrolls)
+
   if @other is not none and frame.clearance(@at) < collar_radius(bar) { return false }
   for index, scroll in scrolls {
     if not @holds(index) and is_in_way(scroll, self, bar) { return false }
@@ -167,7 +179,17 @@ fn broken_rule(
   }
 
   claim if result is none {
-    every i in first..collars.size { collars[i].touches(frame, bar, scrolls) }
+    every i in first..collars.size {
+      collars[i].touches(frame, bar, scrolls)
+        and collars[i].is_clear_of_iron(frame, bar, scrolls)
+        and every j in 0..i { not collars_clash(collars[i], collars[j], bar) }
+    }
+  }
+
+  claim if result is none {
+    every i in scrolls.size - 2..scrolls.size {
+      every j in 0..first { not is_in_way(scrolls[i], collars[j], bar) }
+    }
   }
 
   right = scrolls.size - 2

@@ -66,3 +66,22 @@ test "two collars can't be in one place" {
   pair.fastenings.push(Fastening { ..pair.fastenings[1], at: point(300.0, 401.0) })
   expect refusal(empty_gate(), pair) == :no_room_for_collar
 }
+
+// The claims measure room with these same functions, so these tests pin the distances. For a 6 mm
+// bar, a collar needs 9.6 mm all round.
+fn collar_at(x: F64, y: F64) -> Collar {
+  Collar { at: point(x, y), across: point(1.0, 0.0), scroll: 1, other: 2 }
+}
+
+test "collars clash if their circles overlap" {
+  (apart, clash) = each((19.1, true), (19.3, false))
+  expect collars_clash(collar_at(50.0, 50.0), collar_at(50.0, 50.0 + apart), 6.0) == clash
+}
+
+test "a collar has no room beside a scroll or a frame that it doesn't hold" {
+  frame = Frame { width: 800, height: 800 }
+  third = level_pair(400.0).right  // Its left face is at x = 0.05.
+  (space, has_room) = each((9.5, false), (9.7, true))
+  collar = each(collar_at(0.05 - space, 400.0), collar_at(200.0, space))
+  expect collar.has_room(frame, 6.0, [third]) == has_room
+}
