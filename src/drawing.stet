@@ -48,12 +48,12 @@ fn scroll_shape(scroll: Scroll) -> Html {
 // A collar is a band across both bars, which stands a little proud of each.
 fn collar_shape(collar: Collar, bar: Bar) -> Html {
   behind = if collar.other is none { frame_thickness(bar) } else { bar }
-  lip = 0.35 * bar
+  (lip, side) = (gates.collar_lip(bar), gates.collar_half_width(bar))
   degrees = (-collar.across.y).atan2(collar.across.x).to_degrees()
   place = "translate({coordinates(collar.at)}) rotate({number(degrees)})"
   """
-    <rect class='collar' transform='{place}' x='{number(-behind - lip)}' y='{number(-0.8 * bar)}'
-      width='{number(behind + bar + 2.0 * lip)}' height='{number(1.6 * bar)}' rx='{number(lip)}'/>
+    <rect class='collar' transform='{place}' x='{number(-behind - lip)}' y='{number(-side)}'
+      width='{number(behind + bar + 2.0 * lip)}' height='{number(2.0 * side)}' rx='{number(lip)}'/>
 
     """
 }

@@ -57,8 +57,8 @@ pub type Gate {
   claim every i, scroll in @scrolls { hangs_on_two(i, scroll.form, @collars) }
   // Each scroll hangs on the frame, or on a scroll that was there before it.
   claim every i in 0..@scrolls.size { @collars.any(collar => collar.anchors(i)) }
-  // Each collar is clear of the other collars, and of the frame and the scrolls that it doesn't
-  // hold.
+  // Each collar is clear of the other collars, of the iron that it doesn't hold, and of the tips of
+  // the scrolls that it does.
   claim every i, collar in @collars {
     every j in 0..i { not collars_clash(collar, @collars[j], @bar) }
   }
@@ -131,6 +131,27 @@ fn Collar.anchors(self, index: Int) -> Bool {
   }
 }
 
+// A collar stands this far proud of each bar, and reaches this far along them each way.
+pub fn collar_lip(bar: Bar) -> F64 { 0.35 * bar }
+pub fn collar_half_width(bar: Bar) -> F64 { 0.8 * bar }
+
+// Whether a collar would lie on a tip of a scroll that it holds. In the tightest S, the tip comes
+// closer to the turn around it than a collar's lip is thick.
+fn catches_tip(scroll: Scroll, collar: Collar, bar: Bar) -> Bool {
+  to_end = collar.across * (bar + collar_lip(bar))
+  step = collar.across.perpendicular() * (collar_half_width(bar) / 4.0)
+
+  // This tries nine points along each end. Iron that reaches between two of them comes within a
+  // hundredth of a bar of one.
+  for end in [collar.at + to_end, collar.at - to_end] {
+    for i in -4..=4 {
+      if scroll.distance_to_tips(end + step * F64(i)) < 0.51 * bar { return true }
+    }
+  }
+
+  false
+}
+
 // A collar between two scrolls fits in a circle of this radius.
 pub fn collar_radius(bar: Bar) -> F64 { 1.6 * bar }
 
@@ -145,7 +166,13 @@ fn collars_clash(a: Collar, b: Collar, bar: Bar) -> Bool {
 
 spec fn Collar.is_clear_of_iron(self, frame: Frame, bar: Bar, scrolls: [Scroll]) -> Bool {
   (@other is none or not frame.clearance(@at) < collar_radius(bar))
-    and every index, scroll in scrolls { @holds(index) or not is_in_way(scroll, self, bar) }
+    and every index, scroll in scrolls {
+      if @holds(index) {
+        not catches_tip(scroll, self, bar)
+      } else {
+        not is_in_way(scroll, self, bar)
+      }
+    }
 }
 
 fn Collar.has_room(self, frame: Frame, bar: Bar, scrolls: [Scroll]) -> Bool {
@@ -153,7 +180,13 @@ fn Collar.has_room(self, frame: Frame, bar: Bar, scrolls: [Scroll]) -> Bool {
 
   if @other is not none and frame.clearance(@at) < collar_radius(bar) { return false }
   for index, scroll in scrolls {
-    if not @holds(index) and is_in_way(scroll, self, bar) { return false }
+    is_blocked = if @holds(index) {
+      catches_tip(scroll, self, bar)
+    } else {
+      is_in_way(scroll, self, bar)
+    }
+
+    if is_blocked { return false }
   }
 
   true

@@ -85,3 +85,13 @@ test "a collar has no room beside a scroll or a frame that it doesn't hold" {
   collar = each(collar_at(0.05 - space, 400.0), collar_at(200.0, space))
   expect collar.has_room(frame, 6.0, [third]) == has_room
 }
+
+test "a collar has no room between a curl and its tip, if the S is very tight" {
+  (size, has_room) = each((90, false), (102, true))
+  var scroll = Form { shape: :s, size }.bend(6.0)
+  scroll.move(0.0, point(150.0, 400.0))
+  turn = scroll.arcs[each(3, 10)]
+  outward = (turn.from + turn.to).normalize_or_zero()
+  collar = Collar { at: turn.at(outward) + outward * 3.0, across: -outward, scroll: 0, other: 1 }
+  expect collar.has_room(empty_gate().frame, 6.0, [scroll]) == has_room
+}

@@ -39,6 +39,11 @@ fn read_band(element: Element) -> Band {
 
 fn Band.place(self, offset: Dot) -> Dot { @at + offset.rotate(@axis) }
 
+fn Band.distance_to(self, p: Dot) -> F64 {
+  offset = vec2(@axis.dot(p - @at), @axis.cross(p - @at))
+  apart(offset, offset.max(@low).min(@high))
+}
+
 fn channels(colour: Str) -> List<Int> {
   expect colour.size == 7 and colour.starts_with("#")
   [1, 3, 5].map(at => colour[at..at + 2].parse_digits(16) else panic("it isn't a colour"))
@@ -133,11 +138,18 @@ fn expect_fastened(job: Job, irons: [Iron], collars: [Dot]) {
   expect loose.is_empty()
 }
 
-// Expects the bar to pass through the band, square to it, and returns how far along it passes.
-fn crossing(band: Band, iron: Iron) -> F64 {
+// Expects the bar to pass once through the band, square to it, and returns how far along it passes.
+fn crossing(band: Band, iron: Iron, bar: F64) -> F64 {
   nearest = iron.dots.find_min_by(dot => apart(dot, band.at)) else panic("a bar has dots")
-  heading = (iron.dots[nearest + 1] - iron.dots[nearest - 1]).normalize_or_zero()
+  (before, after) = (max(nearest - 1, 0), min(nearest + 1, iron.dots.size - 1))
+  heading = (iron.dots[after] - iron.dots[before]).normalize_or_zero()
   expect heading.dot(band.axis).abs() < 0.05
+
+  // No other part of the curl is caught under the band. The drawing is rounded to 0.001 mm.
+  for i, dot in iron.dots {
+    if (i - nearest).abs() > 24 { expect band.distance_to(dot) >= bar / 2.0 - 0.002 }
+  }
+
   band.axis.dot(iron.dots[nearest] - band.at)
 }
 
@@ -145,7 +157,7 @@ fn crossing(band: Band, iron: Iron) -> F64 {
 fn expect_wrapped(job: Job, irons: [Iron], band: Band) {
   bar = job.bar
   held = irons.filter(iron => iron.is_within(band.at, bar / 2.0 + 0.1))
-  middles = held.map(iron => crossing(band, iron)).sorted_by(middle => middle)
+  middles = held.map(iron => crossing(band, iron, bar)).sorted_by(middle => middle)
   expect band.low.y == -band.high.y and bar / 2.0 <= band.high.y <= bar
 
   // The frame is behind the band's middle, and is two and a half bars thick.

@@ -112,6 +112,8 @@ const odd_jobs: List<Job> = [
   // the tightest curls
   Job { width: 800, height: 800, arch: 0, bar: 12.0, gap: 60, sizes: "C180 S180" },
   Job { width: 100, height: 120, arch: 30, bar: 1.0, gap: 12, sizes: "C40 S15" },  // a model
+  // collars close to the tips
+  Job { width: 448, height: 502, arch: 173, bar: 6.0, gap: 23, sizes: "C658 S274 S90 C90" },
   // curls in curls
   Job { width: 1300, height: 1100, arch: 0, bar: 6.0, gap: 120, sizes: "C1000 C110" },
 ]

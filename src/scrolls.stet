@@ -60,6 +60,7 @@ pub type Scroll {
   pub readonly reach: F64,  // No arc goes farther than this from the centre.
   is_flipped: Bool,
 }
+  claim @arcs.size > 0
 
 // Returns a scroll that lies along the x axis, and is centred on the origin.
 pub fn Form.bend(self, bar: Bar) -> Scroll {
@@ -109,6 +110,11 @@ pub fn Scroll.mirrored(self) -> Scroll {
 // start.
 pub fn Scroll.runs_clockwise(self, index: Int) -> Bool {
   (@form.shape is :s and index < @arcs.size / 2) != @is_flipped
+}
+
+// Returns the distance from a point to the innermost arc of either curl.
+pub fn Scroll.distance_to_tips(self, p: Point) -> F64 {
+  min(@arcs[0].distance_to(p), @arcs[@arcs.size - 1].distance_to(p))
 }
 
 // The length of straight bar to cut, to the next whole millimetre.
