@@ -2,34 +2,64 @@
 import unicode
 import ./gaps { Gap }
 import ./gates { Gate }
-import ./scrolls { Form, Length }
+import ./scrolls { Form, Length, Scroll }
 
-data Cut { form: Form, count: Int, length: Int }
+// The straight bar that one scroll is bent from.
+data Piece { form: Form, length: Int }
 
-// Returns a cut for each form that the gate uses, longest first.
-fn cuts(gate: Gate) -> List<Cut> {
-  claim result.sum(cut => cut.count) == 2 * gate.pairs.size
+data Cut { piece: Piece, count: Int }
 
+fn piece_for(scroll: Scroll) -> Piece { Piece { form: scroll.form, length: scroll.bar_length() } }
+
+spec fn Piece.is_for(self, scroll: Scroll) -> Bool {
+  @form == scroll.form and @length == scroll.bar_length()
+}
+
+// Returns a cut for each kind of piece that the scrolls take, longest first.
+fn cuts(scrolls: [Scroll]) -> List<Cut> {
+  // Each scroll is listed under its own form and length, and each row counts just those scrolls.
+  claim every scroll in scrolls { result.any(cut => cut.piece.is_for(scroll)) }
+  claim every cut in result {
+    cut.count > 0 and cut.count == scrolls.count(scroll => cut.piece.is_for(scroll))
+  }
+
+  claim every i, cut in result {
+    every j in 0..i { cut.piece != result[j].piece }
+  }
+
+  claim result.sum(cut => cut.count) == scrolls.size
+
+  pieces = scrolls.map(piece_for)
   var all = List<Cut>()
-  for scroll in gate.scrolls {
-    if all.find_where(cut => cut.form == scroll.form) is some(at) {
+  for done, piece in pieces {
+    invariant every cut in all {
+      cut.count > 0 and cut.count == scrolls[..done].count(scroll => cut.piece.is_for(scroll))
+    }
+
+    invariant every earlier in pieces[..done] { all.any(cut => cut.piece == earlier) }
+    invariant every i, cut in all {
+      every j in 0..i { cut.piece != all[j].piece }
+    }
+
+    if all.find_where(cut => cut.piece == piece) is some(at) {
       all[at].count += 1
     } else {
-      all.push(Cut { form: scroll.form, count: 1, length: scroll.bar_length() })
+      all.push(Cut { piece, count: 1 })
     }
   }
 
-  all.sorted_by(cut => -cut.length)
+  all.sorted_by(cut => -cut.piece.length)
 }
 
 fn bar_table(gate: Gate) -> Text {
-  all = cuts(gate)
+  all = cuts(gate.scrolls)
   var rows: List<List<Text>> = [["Scroll", "Count", "Each (mm)", "Total (mm)"]]
-  for cut in all {
-    rows.push(["{cut.form}", "{cut.count}", "{cut.length}", "{cut.count * cut.length}"])
+  for Cut { piece, count } in all {
+    rows.push(["{piece.form}", "{count}", "{piece.length}", "{count * piece.length}"])
   }
 
-  rows.push(["All", "{all.sum(cut => cut.count)}", "", "{all.sum(cut => cut.count * cut.length)}"])
+  total = all.sum(cut => cut.count * cut.piece.length)
+  rows.push(["All", "{all.sum(cut => cut.count)}", "", "{total}"])
   unicode.format_table(rows, [:left, :right, :right, :right])
 }
 
