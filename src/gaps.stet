@@ -14,6 +14,8 @@ pub fn Gap.centre(self) -> Point { point(F64(@x), F64(@y)) }
 
 // Whether the other gap's centre is inside this one's ball.
 pub fn Gap.covers(self, other: Gap) -> Bool {
+  claim result == is_under(self, other.x, other.y)
+
   across = other.x - @x
   up = other.y - @y
   4 * (across * across + up * up) <= @width * @width
@@ -26,8 +28,15 @@ fn ball_width(clearance: F64) -> Int {
 
 // The gaps of the right half of a gate, row by row. The left half has their mirror images.
 pub type Survey { bar: Bar, columns: Int, pub readonly samples: List<Gap> }
+  claim @columns > 0
+  claim every i, gap in @samples {
+    gap.x == i % @columns * spacing and gap.y == i / @columns * spacing
+  }
 
 pub fn Survey.of(gate: Gate) -> Survey {
+  claim result.columns == gate.frame.width / 10 + 1
+  claim result.samples.size == result.columns * (gate.frame.height / 5 + 1)
+
   columns = gate.frame.width / 2 / spacing + 1
   rows = gate.frame.height / spacing + 1
   samples = List.filled_by(columns * rows, i => {
@@ -40,8 +49,23 @@ pub fn Survey.of(gate: Gate) -> Survey {
   survey
 }
 
+// There's a sample every 5 mm, from the centre line to the side and from the bottom to the top.
+pub proof fn no_place_is_skipped(gate: Gate, x: Int, y: Int) {
+  require x % 5 == 0, 0 <= 2 * x <= gate.frame.width
+  require y % 5 == 0, 0 <= y <= gate.frame.height
+
+  claim if Survey.of(gate) returns survey { survey.samples.any(gap => gap.x == x and gap.y == y) }
+
+  if Survey.of(gate) returns survey {
+    spec at = y / 5 * survey.columns + x / 5
+    prove survey.samples[at].x == x and survey.samples[at].y == y
+  }
+}
+
 // Narrows the gaps around a scroll of the right half. Its twin is never nearer to a sample.
 pub fn Survey.add(edit self, scroll: Scroll) {
+  claim @columns == old @columns and @samples.size == old @samples.size
+
   bar = @bar
   for edit gap in @samples { gap.width = gap.width_beside(scroll, bar) }
 }
@@ -59,10 +83,48 @@ pub fn Survey.nearest(self, p: Point) -> Gap? {
   @samples[row * @columns + column]
 }
 
+// Whether (x, y) is inside the mark's ball.
+spec fn is_under(mark: Gap, x: Int, y: Int) -> Bool {
+  opaque
+
+  4 * ((x - mark.x) * (x - mark.x) + (y - mark.y) * (y - mark.y)) <= mark.width * mark.width
+}
+
+// Whether (x, y) is inside a mark that's at least this wide.
+spec fn is_marked(marks: [Gap], x: Int, y: Int, width: Int) -> Bool {
+  any mark in marks { mark.width >= width and is_under(mark, x, y) }
+}
+
 // Returns the marks of both halves, widest first.
 pub fn marks_for(gate: Gate, limit: Length) -> List<Gap> {
+  // Every sample over the limit is marked on both sides, and every mark is on such a sample.
+  claim every gap in Survey.of(gate).samples {
+    if gap.width > limit {
+      is_marked(result, gap.x, gap.y, gap.width) and is_marked(result, -gap.x, gap.y, gap.width)
+    }
+  }
+
+  claim every mark in result {
+    mark.width > limit
+      and Survey.of(gate).samples.any(gap => mark == gap or is_mirror_image(gap, mark))
+  }
+
+  with_mirror_images(choose_marks(Survey.of(gate).samples, limit))
+}
+
+fn with_mirror_images(rights: [Gap]) -> List<Gap> {
+  proved require rights.all(right => right.x >= 0)
+
+  claim every right in rights {
+    result.has(right) and result.any(left => is_mirror_image(right, left))
+  }
+
+  claim every mark in result {
+    rights.any(right => mark == right or is_mirror_image(right, mark))
+  }
+
   var marks = List<Gap>()
-  for right in choose_marks(Survey.of(gate).samples, limit) {
+  for right in rights {
     marks.push(right)
     if right.x > 0 { marks.push(Gap { ..right, x: -right.x }) }
   }
@@ -70,16 +132,33 @@ pub fn marks_for(gate: Gate, limit: Length) -> List<Gap> {
   marks
 }
 
+spec fn is_mirror_image(a: Gap, b: Gap) -> Bool {
+  b.x == -a.x and b.y == a.y and b.width == a.width
+}
+
+proof fn mirroring_keeps_cover(right: Gap, left: Gap, x: Int, y: Int) {
+  about is_mirror_image(right, left), is_under(right, x, y)
+  claim if is_mirror_image(right, left) and is_under(right, x, y) { is_under(left, -x, y) }
+}
+
 // One opening has many samples, so a sample only gets its own mark if no wider mark covers it.
 fn choose_marks(samples: [Gap], limit: Length) -> List<Gap> {
   claim every gap in samples {
-    if gap.width > limit { result.any(mark => mark.covers(gap)) }
+    if gap.width > limit { is_marked(result, gap.x, gap.y, gap.width) }
   }
 
   claim every mark in result { mark.width > limit and samples.has(mark) }
 
+  wide = samples.filter(sample => sample.width > limit).sorted_by(sample => -sample.width)
   var marks = List<Gap>()
-  for gap in samples.filter(sample => sample.width > limit).sorted_by(sample => -sample.width) {
+  for done, gap in wide {
+    invariant every mark in marks { wide[..done].has(mark) }
+    invariant every earlier in wide[..done] {
+      is_marked(marks, earlier.x, earlier.y, earlier.width)
+    }
+
+    prove is_under(gap, gap.x, gap.y)
+    prove every mark in marks { mark.width >= gap.width }
     if not marks.any(mark => mark.covers(gap)) { marks.push(gap) }
   }
 
