@@ -38,6 +38,8 @@ fn starting_place(survey: Survey, opening: Gap, reach: F64, edit rng: random.Rng
 }
 
 fn propose(gate: Gate, survey: Survey, opening: Gap, blank: Scroll, edit rng: random.Rng) -> Pair? {
+  claim if result is some(pair) { pair.right.form == blank.form }
+
   start = starting_place(survey, opening, blank.reach, edit rng)
   clearance = min(start.width / 2, start.x)
   if clearance == 0 { return none }
@@ -85,6 +87,8 @@ fn try_form(
   opening: Gap,
   seed: u64,
 ) -> List<Candidate> {
+  claim every found in result { found.pair.right.form == form }
+
   blank = form.bend(order.bar)
 
   // Each trial has its own random numbers, so that the design doesn't depend on the cores.
@@ -95,6 +99,10 @@ fn try_form(
       Candidate { merit: closed_by(pair.right, survey, order) * grip, pair }
     })
   })
+
+  prove every trial in trials {
+    if trial is some(found) { found.pair.right.form == form }
+  }
 
   trials.filter_map(trial => trial).filter(trial => trial.merit > 0.0)
 }
@@ -110,8 +118,12 @@ fn fill(
   opening: Gap,
   edit rng: random.Rng,
 ) -> Scroll? {
+  claim if follows(old gate, order) { follows(gate, order) }
+
   var candidates = List<Candidate>()
   for form in order.forms {
+    invariant every candidate in candidates { order.forms.has(candidate.pair.right.form) }
+
     if not might_fit(form, opening) { continue }
 
     // Without a whim, the form that closes most would win every time, and all seeds would look
@@ -124,6 +136,8 @@ fn fill(
 
   candidates.sort_by(candidate => -candidate.merit)
   for candidate in candidates {
+    invariant identical(gate, old gate)
+
     if gate.add(candidate.pair) is none { return candidate.pair.right }
   }
 
@@ -143,6 +157,8 @@ fn widest_opening(samples: [Gap], is_given_up: [Bool], limit: Length) -> Gap? {
 data Draft { gate: Gate, widest_gap: Int }
 
 fn draft(order: Order, edit rng: random.Rng) -> Draft {
+  claim follows(result.gate, order)
+
   var gate = Gate.new(order.frame, order.bar)
   var survey = Survey.of(gate)
   var is_given_up = List.filled(survey.samples.size, false)
@@ -165,6 +181,7 @@ fn draft(order: Order, edit rng: random.Rng) -> Draft {
 // on the centre line. So this starts again a few times, and keeps the draft whose widest gap is
 // least.
 fn best_draft(order: Order) -> Draft {
+  claim follows(result.gate, order)
   claim any draft(_, _) returned made { identical(made, result) }
   claim every draft(_, _) returned made { result.widest_gap <= made.widest_gap }
 
@@ -187,4 +204,16 @@ fn best_draft(order: Order) -> Draft {
   best
 }
 
-pub fn design(order: Order) -> Gate { best_draft(order).gate }
+pub fn design(order: Order) -> Gate {
+  // The gate is the one that was ordered, and its scrolls come only off the smith's own forms.
+  claim result.frame == order.frame and identical(result.bar, order.bar)
+  claim every scroll in result.scrolls { order.forms.has(scroll.form) }
+
+  best_draft(order).gate
+}
+
+spec fn follows(gate: Gate, order: Order) -> Bool {
+  gate.frame == order.frame
+    and identical(gate.bar, order.bar)
+    and every scroll in gate.scrolls { order.forms.has(scroll.form) }
+}

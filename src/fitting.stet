@@ -159,6 +159,8 @@ fn Trial.fastenings(self, gate: Gate) -> List<Fastening> {
 pub fn fit(gate: Gate, take scroll: Scroll, clearance: F64) -> Pair? {
   require clearance > 0.0
 
+  claim if result is some(pair) { pair.right.form == scroll.form }
+
   scale = min(clearance / (scroll.reach + gate.bar), 1.0)
   var trial = Trial { scroll, scale }
   if not trial.swell(gate) { return none }

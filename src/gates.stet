@@ -256,6 +256,9 @@ fn broken_rule(
 pub fn Gate.add(edit self, pair: Pair) -> Refusal? {
   claim identical(@pairs, if result is none { old @pairs + [pair] } else { old @pairs })
   claim if result is not none { identical(self, old self) }
+  claim if result is none {
+    identical(@scrolls, old @scrolls + [pair.right, pair.right.mirrored()])
+  }
 
   if not is_right_of_centre(pair.right, @bar) { return :out_of_bounds }
   (right, first_collar) = (@scrolls.size, @collars.size)

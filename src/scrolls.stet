@@ -66,6 +66,8 @@ pub type Scroll {
 pub fn Form.bend(self, bar: Bar) -> Scroll {
   require @can_bend(bar)
 
+  claim result.form == self
+
   rough = half_scroll(@shape)
   (centre, end) = match @shape {
     :c => {
