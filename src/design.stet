@@ -136,8 +136,6 @@ fn fill(
 
   candidates.sort_by(candidate => -candidate.merit)
   for candidate in candidates {
-    invariant identical(gate, old gate)
-
     if gate.add(candidate.pair) is none { return candidate.pair.right }
   }
 

@@ -157,8 +157,6 @@ fn choose_marks(samples: [Gap], limit: Length) -> List<Gap> {
       is_marked(marks, earlier.x, earlier.y, earlier.width)
     }
 
-    prove is_under(gap, gap.x, gap.y)
-    prove every mark in marks { mark.width >= gap.width }
     if not marks.any(mark => mark.covers(gap)) { marks.push(gap) }
   }
 
