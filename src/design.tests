@@ -33,7 +33,7 @@ test "nothing is added if no gap is too wide, or no scroll fits" {
 
 test "the draft that's kept is the first that closes every gap, or else the first of the best" {
   set_time_limit(120s)
-  (gap_limit, seed) = each((60, 1), (90, 1))
+  (gap_limit, seed) = each((60, 1), (90, 1), (60, 3))
   small = Order { ..order_of("S160 C240"), frame: Frame { width: 500, height: 500 } }
   order = Order { ..small, gap_limit, seed, drafts: 6 }
 
@@ -48,6 +48,7 @@ test "the draft that's kept is the first that closes every gap, or else the firs
   // These seeds were chosen so that neither the first draft nor the last is the one to keep.
   best = widest.find_min_by(width => max(width, order.gap_limit)) else panic("there are drafts")
   expect 0 < best < order.drafts - 1
+  if seed == 3 { expect widest[best + 1..].has(widest[best]) }  // This one has a tie.
   expect design(order) == made[best]
 }
 
@@ -64,4 +65,13 @@ test "each pair narrows a gap that was over the limit" {
 
     expect narrowed > 0
   }
+}
+
+test "a placement that narrows no wide gap isn't a candidate" {
+  (gap_limit, has_candidates) = each((100, true), (700, false))
+  order = order_of("C300", gap_limit)
+  gate = Gate.new(order.frame, order.bar)
+  survey = Survey.of(gate)
+  opening = survey.nearest(point(0.0, 400.0)) else panic("it's in the frame")
+  expect (try_form(order.forms[0], order, gate, survey, opening, 1).size > 0) == has_candidates
 }
