@@ -14,6 +14,8 @@
 4. Scrolls come in mirrored pairs, and only off the smith's own forms.
 5. The list matches the drawing: as many collars, and a bar of the right length for each scroll.
 6. Every sampled gap over the limit is marked, and nothing else is.
+7. Every collar goes round the two bars that it holds, and has room in the finished gate.
+8. The drawing shows the whole gate, with the scrolls at their true thickness.
 
 ## Other rules
 - A scroll never crosses the centre line, so a hole there can be too small for a pair even though one scroll would fit.

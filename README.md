@@ -38,11 +38,20 @@ It exits with 0 once there's a drawing, even one with marked gaps, with 1 if it 
 
 ## How sure it is
 
-**Checked as each pair is added** (src/gates.stet): it overlaps neither the frame nor another scroll, it has two fastenings that are well apart, the iron touches at each fastening, and each collar has room. It's proved that no gate can hold a pair that fails the first three checks, whatever is added later. The floating-point geometry that the checks measure with is only tested.
+**Checked as each pair is added, and proved to stay true** of every scroll and collar in both halves, whatever is added later (src/gates.stet):
+- No scroll overlaps the frame or another scroll.
+- The iron touches at every collar, and each scroll has two collars that are at least a third of its size apart.
+- Every collar has room. It's clear of the other collars, of the iron that it doesn't hold, and of the tips of the curls that it does.
+- A chain of collars leads from each scroll to the frame.
+
+These proofs take the measurements on trust. The floating-point geometry, such as the distance between two arcs or the room that a collar takes, is only tested. So is that the gate accepts a good pair, and that a collar points across its bars.
 
 **Proved:**
-- Every scroll has at least two fastenings, and a chain of fastenings that leads to the frame. That's proved of the right half, and mirroring it is only tested.
-- The number of collars, and of collar shapes made for the drawing, is one for each fastening between twins and two for each other fastening of a pair. The list's counts of bars add up to the number of scrolls. Writing these out is only tested.
-- In the right half, every sample over the limit is inside a mark, and every mark is such a sample. Measuring the samples, and mirroring and drawing the marks, are only tested.
+- Each scroll is paired with its mirror image. Twins share a collar on the centre line, and any other fastening takes two collars, which mirror each other in place and direction. Reflecting a point or a scroll is only tested.
+- A design has the frame and the bar that were ordered, and each scroll is named for one of the smith's forms. That it's bent to that shape and size is only tested.
+- The list has one row for each form and length, which counts just the scrolls that have them, and no scroll is left out. Measuring a scroll's length, and printing the rows and totals, are only tested.
+- One collar shape is made for each of the gate's collars. Writing the shapes into the SVG is only tested.
+- The right half is sampled every 5 mm, with no place skipped. Every sample over the limit, and its mirror image, is inside a mark that's at least as wide, and every mark is on such a sample or its image. Measuring the samples is only tested, and so is that the left half's gaps are the same as the right's.
+- The search goes on until a draft has no gap over the limit or the drafts run out, and keeps one whose widest gap is least. Measuring that gap, and keeping the first in a tie, are only tested.
 
-**Only tested:** the bar lengths, and how well the search fills a frame. src/inspection.tests reads saved drawings back, and measures them for overlaps, fastenings, symmetry, lengths and gaps with none of the program's geometry.
+**Only tested:** the drawing, the list's text, the options, and how well the search fills a frame. src/inspection.tests reads saved drawings back, and measures them with none of the program's geometry. It looks at the view and the frame, at each scroll's thickness, shape and size, at overlaps and symmetry, at whether each collar goes round its bars, at the gaps and their marks, and at every line of the list.
