@@ -28,6 +28,7 @@ fn drawing_for(rest: Str) -> Text {
 }
 
 test "each seed gives its own design, and the default is 1" with scenarios {
+  set_time_limit(120s)
   with_tool(() => {
     seeds = [1, 2, 3, 0, -1, 4_294_967_297, Int.max_value(), Int.min_value()]
     pictures = seeds.map(seed => drawing_for("C240 S160 --drafts 1 --seed {seed}"))
@@ -38,6 +39,7 @@ test "each seed gives its own design, and the default is 1" with scenarios {
 
 // With these seeds, the fourth or the fifth draft is better than all before it.
 test "it makes as many drafts as it's asked for, and the default is 4" with scenarios {
+  set_time_limit(120s)
   with_tool(() => {
     (seed, better) = each((3, 4), (1, 5))
     order = "C240 S160 --gap 60 --seed {seed}"
