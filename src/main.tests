@@ -120,6 +120,11 @@ const odd_jobs: List<Job> = [
   Job { width: 1300, height: 1100, arch: 0, bar: 6.0, gap: 120, sizes: "C1000 C110" },
 ]
 
+test "a frieze that's barely taller than the gap limit gets its scrolls" with scenarios {
+  job = Job { width: 2000, height: 110, arch: 0, bar: 6.0, gap: 100, sizes: "C180" }
+  with_tool(() => make_and_inspect(job))
+}
+
 test "the drawing of an odd job keeps every rule" with scenarios {
   set_time_limit(120s)
   job = odd_jobs[each(0..odd_jobs.size)]
