@@ -1,3 +1,5 @@
+import ./scrolls { Shape }
+
 fn order_of(sizes: Str, gap_limit: Length = 100, seed: Int = 1) -> Order {
   forms = sizes.words().map(word => Form.read(word) else panic("it's a form"))
   Order {
@@ -15,6 +17,16 @@ test "with a small enough form, every gap is closed" {
   gate = design(order)
   expect gaps.marks_for(gate, 100) == []
   expect gate.scrolls.all(scroll => order.forms.has(scroll.form))
+}
+
+test "a gap that's barely over the limit is closed too, if a scroll fits in it easily" {
+  var rng = random.new(each(0..24))
+  (width, height) = (rng.between(400, 800), rng.between(400, 800))
+  frame = Frame { width, height, rise: rng.below(2) * rng.below(width / 2) }
+  widths = Survey.of(Gate.new(frame, 6.0)).samples.map(gap => gap.width)
+  limit = (widths.max() else panic("it has samples")) - rng.between(1, 6)
+  sizes = "{Shape.all[rng.below(2)].letter}{rng.between(100, 250)}"
+  expect gaps.marks_for(design(Order { ..order_of(sizes, limit), frame }), limit) == []
 }
 
 test "the first scroll is the one that closes more" {
