@@ -53,20 +53,26 @@ fn excess(width: Int, limit: Length) -> F64 {
   if width <= limit { 0.0 } else { 1.0 + (F64(width) / F64(limit)).ln() }
 }
 
+// How much less a sample would count against the design if the scroll were added.
+fn relief(gap: Gap, scroll: Scroll, order: Order) -> F64 {
+  if gap.width <= order.gap_limit { return 0.0 }
+  excess(gap.width, order.gap_limit) - excess(gap.width_beside(scroll, order.bar), order.gap_limit)
+}
+
 // Estimates how much of the wide openings a scroll would close, on a coarse grid around it.
-fn closed_by(scroll: Scroll, survey: Survey, order: Order) -> F64 {
+fn closed_by(scroll: Scroll, survey: Survey, opening: Gap, order: Order) -> F64 {
   cell = (scroll.reach + F64(order.gap_limit) / 2.0) / 12.0
   var closed = 0.0
   for row in -12..=12 {
     for column in -12..=12 {
       gap = survey.nearest(scroll.centre + point(F64(column), F64(row)) * cell) else continue
-      if gap.width <= order.gap_limit { continue }
-      narrowed = gap.width_beside(scroll, order.bar)
-      closed += excess(gap.width, order.gap_limit) - excess(narrowed, order.gap_limit)
+      closed += relief(gap, scroll, order)
     }
   }
 
-  closed * cell * cell
+  // An opening that's barely over the limit has so few wide samples that the grid can miss them
+  // all, so its own sample always counts.
+  max(closed * cell * cell, relief(opening, scroll, order) * F64(gaps.spacing * gaps.spacing))
 }
 
 // How much a fastening does to stiffen the gate.
@@ -96,7 +102,7 @@ fn try_form(
     var rng = random.stream(seed, index)
     propose(gate, survey, opening, blank, edit rng).map(pair => {
       grip = pair.fastenings.sum(fastening => firmness(fastening.support))
-      Candidate { merit: closed_by(pair.right, survey, order) * grip, pair }
+      Candidate { merit: closed_by(pair.right, survey, opening, order) * grip, pair }
     })
   })
 
