@@ -53,6 +53,17 @@ test "it makes as many drafts as it's asked for, and the default is 4" with scen
   })
 }
 
+// This C only just fits. The first three drafts are empty, and the fourth has a pair that leaves
+// the widest gap as it was.
+test "a draft with scrolls is kept, though an empty one has no wider gap" with scenarios {
+  with_tool(() => {
+    order = "--width 372 --height 1807 --arch 183 -o gate.svg C349"
+    expect run_command("{order} --drafts 3").exit_code == 1
+    done = run_command(order)
+    expect done.exit_code == 0 and done.stdout.ends_with("the widest 372 mm\n")
+  })
+}
+
 test "a frame with no wide gap stays empty" with scenarios {
   with_tool(() => { expect run("C240 --gap 500").stdout.contains("Collars: 0 ") })
 }
