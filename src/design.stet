@@ -189,6 +189,11 @@ fn best_draft(order: Order) -> Draft {
   claim any draft(_, _) returned made { identical(made, result) }
   claim every draft(_, _) returned made { result.widest_gap <= made.widest_gap }
 
+  // The gate is only left empty if no draft fastened a scroll.
+  claim if result.gate.pairs.is_empty() {
+    every draft(_, _) returned made { made.gate.pairs.is_empty() }
+  }
+
   // It goes on just while gaps remain and it has drafts left.
   claim before draft(_, _) {
     every draft(_, _) returned made { made.widest_gap > order.gap_limit }
