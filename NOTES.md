@@ -22,7 +22,7 @@
 - The search leaves about 0.05 mm between touching bars (0.1 mm between twins), so that rounding can't make the drawing overlap. Bars more than 0.2 mm apart are never fastened.
 - A collar only goes where two bars run side by side. A placement is refused if a collar would clash with another collar, with a third bar, or with the tip of a curl that it holds, as can happen on an S of under 17 bars.
 - A scroll is only added if it narrows a gap that's over the limit. So a frame with no such gap stays empty, and a form may go unused.
-- Of the drafts, the first with no gap over the limit is kept, or else the one whose widest gap is least.
+- Of the drafts, the first with no gap over the limit is kept, or else the one whose widest gap is least. In a tie, it's the first that has any scrolls.
 - A sample has no mark of its own if it's inside a mark that's at least as wide, so the list counts marks, and a long opening may have several. Gaps are rounded up to whole millimetres, and collars don't count toward closing them.
 - The order of the forms doesn't matter, and nor does naming one twice. An S scroll may be laid either face up.
 - The frame is drawn 2.5 bars thick, outside the given sizes, and the sharp corners of a frame that's all arch are drawn blunt. That affects no measurement.

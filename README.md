@@ -52,6 +52,6 @@ These proofs take the measurements on trust. The floating-point geometry, such a
 - The list has one row for each form and length, which counts just the scrolls that have them, and no scroll is left out. Measuring a scroll's length, and printing the rows and totals, are only tested.
 - One collar shape is made for each of the gate's collars. Writing the shapes into the SVG is only tested.
 - The right half is sampled every 5 mm, with no place skipped. Every sample over the limit, and its mirror image, is inside a mark that's at least as wide, and every mark is on such a sample or its image. Measuring the samples is only tested, and so is that the left half's gaps are the same as the right's.
-- The search goes on until a draft has no gap over the limit or the drafts run out, and keeps one whose widest gap is least. Measuring that gap, and keeping the first in a tie, are only tested.
+- The search goes on until a draft has no gap over the limit or the drafts run out, and keeps one whose widest gap is least. It only keeps an empty draft if all of them were empty. Measuring that gap, and keeping the first in any other tie, are only tested.
 
 **Only tested:** the drawing, the list's text, the options, and how well the search fills a frame. src/inspection.tests reads saved drawings back, and measures them with none of the program's geometry. It looks at the view and the frame, at each scroll's thickness, shape and size, at overlaps and symmetry, at whether each collar goes round its bars, at the gaps and their marks, and at every line of the list.

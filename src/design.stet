@@ -125,6 +125,7 @@ fn fill(
   edit rng: random.Rng,
 ) -> Scroll? {
   claim if follows(old gate, order) { follows(gate, order) }
+  claim gate.pairs.size == old gate.pairs.size + if result is none { 0 } else { 1 }
 
   var candidates = List<Candidate>()
   for form in order.forms {
@@ -160,13 +161,25 @@ fn widest_opening(samples: [Gap], is_given_up: [Bool], limit: Length) -> Gap? {
 
 data Draft { gate: Gate, widest_gap: Int }
 
+spec fn bare_survey(order: Order) -> Survey { Survey.of(Gate.new(order.frame, order.bar)) }
+
 fn draft(order: Order, edit rng: random.Rng) -> Draft {
   claim follows(result.gate, order)
+
+  // No draft has a wider gap than an empty one.
+  claim bare_survey(order).samples.any(gap => result.widest_gap <= gap.width)
+  claim if result.gate.pairs.is_empty() {
+    bare_survey(order).samples.all(gap => gap.width <= result.widest_gap)
+  }
 
   var gate = Gate.new(order.frame, order.bar)
   var survey = Survey.of(gate)
   var is_given_up = List.filled(survey.samples.size, false)
   while widest_opening(survey.samples, is_given_up, order.gap_limit) is some(opening) {
+    invariant survey.samples.size == bare_survey(order).samples.size
+    invariant every i, gap in survey.samples { gap.width <= bare_survey(order).samples[i].width }
+    invariant if gate.pairs.is_empty() { identical(survey, bare_survey(order)) }
+
     if not order.forms.any(form => might_fit(form, opening)) { break }
     if fill(order, edit gate, survey, opening, edit rng) is some(scroll) {
       survey.add(scroll)
@@ -183,7 +196,7 @@ fn draft(order: Order, edit rng: random.Rng) -> Draft {
 
 // Early scrolls can leave a hole that's too wide for the smith and too small for a pair, most often
 // on the centre line. So this starts again a few times, and keeps the draft whose widest gap is
-// least.
+// least. An empty draft can tie for that, so it always gives way.
 fn best_draft(order: Order) -> Draft {
   claim follows(result.gate, order)
   claim any draft(_, _) returned made { identical(made, result) }
@@ -207,7 +220,7 @@ fn best_draft(order: Order) -> Draft {
   for _ in 1..order.drafts {
     if best.widest_gap <= order.gap_limit { break }
     next = draft(order, edit rng)
-    if next.widest_gap < best.widest_gap { best = next }
+    if next.widest_gap < best.widest_gap or best.gate.pairs.is_empty() { best = next }
   }
 
   best

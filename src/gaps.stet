@@ -65,6 +65,7 @@ pub proof fn no_place_is_skipped(gate: Gate, x: Int, y: Int) {
 // Narrows the gaps around a scroll of the right half. Its twin is never nearer to a sample.
 pub fn Survey.add(edit self, scroll: Scroll) {
   claim @columns == old @columns and @samples.size == old @samples.size
+  claim every i, gap in @samples { gap.width <= (old @samples)[i].width }
 
   bar = @bar
   for edit gap in @samples { gap.width = gap.width_beside(scroll, bar) }
