@@ -95,3 +95,11 @@ test "a collar has no room between a curl and its tip, if the S is very tight" {
   collar = Collar { at: turn.at(outward) + outward * 3.0, across: -outward, scroll: 0, other: 1 }
   expect collar.has_room(empty_gate().frame, 6.0, [scroll]) == has_room
 }
+
+test "a collar can't hang off the end of a bar" {
+  var scroll = Form { shape: :c, size: 1000 }.bend(6.0)
+  scroll.move(0.0, point(600.0, 600.0))
+  tip = scroll.arcs[13]
+  collar = Collar { at: tip.end() + tip.to * 3.0, across: -tip.to, scroll: 0, other: 1 }
+  expect not collar.has_room(Frame { width: 2400, height: 1200 }, 6.0, [scroll])
+}
