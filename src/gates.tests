@@ -1,5 +1,6 @@
 import ./arcs { point }
 import ./fixtures { backing_pair, empty_gate, gate_of, level_pair, two_pair_gate }
+import ./scrolls { Shape }
 
 fn refusal(take gate: Gate, pair: Pair) -> Refusal? { gate.add(pair) }
 
@@ -102,4 +103,30 @@ test "a collar can't hang off the end of a bar" {
   tip = scroll.arcs[13]
   collar = Collar { at: tip.end() + tip.to * 3.0, across: -tip.to, scroll: 0, other: 1 }
   expect not collar.has_room(Frame { width: 2400, height: 1200 }, 6.0, [scroll])
+}
+
+test "on a large scroll, a collar has room anywhere but near the ends of the bar" {
+  var scroll = Form { shape: each(Shape.all), size: 1000 }.bend(6.0)
+  if each(false, true) { scroll = scroll.mirrored() }
+  scroll.move(1.0, point(600.0, 600.0))
+  face = each(-1.0, 1.0)
+  length = scroll.arcs.sum(arc => arc.length())
+  var before = 0.0
+  for index, arc in scroll.arcs {
+    for step in 0..=100 {
+      along = arc.length() * F64(step) / 100.0
+      spoke = arc.from.rotate(arcs.heading(along / arc.radius))
+      at = arc.at(spoke) + spoke * (3.0 * face)
+      collar = Collar { at, across: spoke * -face, scroll: 0, other: 1 }
+      has_room = collar.has_room(Frame { width: 2400, height: 1200 }, 6.0, [scroll])
+
+      // The collar reaches 4.8 mm along the bar each way.
+      done = before + if scroll.runs_clockwise(index) { arc.length() - along } else { along }
+      spare = min(done, length - done) - 4.8
+      if spare <= 0.0 { expect not has_room }
+      if spare >= 6.0 { expect has_room }
+    }
+
+    before += arc.length()
+  }
 }

@@ -145,6 +145,11 @@ fn crossing(band: Band, iron: Iron, bar: F64) -> F64 {
   heading = (iron.dots[after] - iron.dots[before]).normalize_or_zero()
   expect heading.dot(band.axis).abs() < 0.05
 
+  // It comes out on both sides, or the band could slip off its end.
+  run = iron.dots[max(nearest - 24, 0)..min(nearest + 25, iron.dots.size)]
+  sideways = run.map(dot => band.axis.cross(dot - band.at))
+  expect sideways.any(y => y < band.low.y) and sideways.any(y => y > band.high.y)
+
   // No other part of the curl is caught under the band. The drawing is rounded to 0.001 mm.
   for i, dot in iron.dots {
     if (i - nearest).abs() > 24 { expect band.distance_to(dot) >= bar / 2.0 - 0.002 }

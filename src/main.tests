@@ -129,6 +129,8 @@ const odd_jobs: List<Job> = [
   Job { width: 448, height: 502, arch: 173, bar: 6.0, gap: 23, sizes: "C658 S274 S90 C90" },
   // curls in curls
   Job { width: 1300, height: 1100, arch: 0, bar: 6.0, gap: 120, sizes: "C1000 C110" },
+  // scrolls that rest on a large curl's tip
+  Job { width: 1300, height: 1100, arch: 0, bar: 6.0, gap: 70, sizes: "C1000 C110" },
 ]
 
 test "a frieze that's barely taller than the gap limit gets its scrolls" with scenarios {
