@@ -14,13 +14,13 @@
 4. Scrolls come in mirrored pairs, and only off the smith's own forms.
 5. The list matches the drawing: as many collars, and a bar of the right length for each scroll.
 6. Every sampled gap over the limit is marked, and nothing else is.
-7. Every collar goes round the two bars that it holds, and has room in the finished gate.
+7. Every collar goes round the two bars that it holds, which run right through it, and has room in the finished gate.
 8. The drawing shows the whole gate, with the scrolls at their true thickness.
 
 ## Other rules
 - A scroll never crosses the centre line, so a hole there can be too small for a pair even though one scroll would fit.
 - The search leaves about 0.05 mm between touching bars (0.1 mm between twins), so that rounding can't make the drawing overlap. Bars more than 0.2 mm apart are never fastened.
-- A collar only goes where two bars run side by side. A placement is refused if a collar would clash with another collar, with a third bar, or with the tip of a curl that it holds, as can happen on an S of under 17 bars.
+- A collar only goes where two bars run side by side. A placement is refused if a collar would clash with another collar, with a third bar, or with the tip of a curl that it holds, as can happen on an S of under 17 bars. Nor may a collar's middle be within 1.6 bars of the end of a bar that it holds.
 - A scroll is only added if it narrows a gap that's over the limit. So a frame with no such gap stays empty, and a form may go unused.
 - Of the drafts, the first with no gap over the limit is kept, or else the one whose widest gap is least. In a tie, it's the first that has any scrolls.
 - A sample has no mark of its own if it's inside a mark that's at least as wide, so the list counts marks, and a long opening may have several. Gaps are rounded up to whole millimetres, and collars don't count toward closing them.

@@ -135,9 +135,12 @@ fn Collar.anchors(self, index: Int) -> Bool {
 pub fn collar_lip(bar: Bar) -> F64 { 0.35 * bar }
 pub fn collar_half_width(bar: Bar) -> F64 { 0.8 * bar }
 
-// Whether a collar would lie on a tip of a scroll that it holds. In the tightest S, the tip comes
-// closer to the turn around it than a collar's lip is thick.
+// Whether a collar would lie on a tip of a scroll that it holds. On a large curl it could hang off
+// the end of the bar, and in the tightest S, the tip comes closer to the turn around it than a
+// collar's lip is thick.
 fn catches_tip(scroll: Scroll, collar: Collar, bar: Bar) -> Bool {
+  if scroll.bar_ends().any(end => distance(end, collar.at) < collar_radius(bar)) { return true }
+
   to_end = collar.across * (bar + collar_lip(bar))
   step = collar.across.perpendicular() * (collar_half_width(bar) / 4.0)
 

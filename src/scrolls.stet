@@ -119,6 +119,15 @@ pub fn Scroll.distance_to_tips(self, p: Point) -> F64 {
   min(@arcs[0].distance_to(p), @arcs[@arcs.size - 1].distance_to(p))
 }
 
+// Returns the two places where the bar is cut off.
+pub fn Scroll.bar_ends(self) -> [Point; 2] {
+  last = @arcs.size - 1
+  [
+    if @runs_clockwise(0) { @arcs[0].end() } else { @arcs[0].start() },
+    if @runs_clockwise(last) { @arcs[last].start() } else { @arcs[last].end() },
+  ]
+}
+
 // The length of straight bar to cut, to the next whole millimetre.
 pub fn Scroll.bar_length(self) -> Int {
   @arcs.sum(arc => arc.length()).ceil().to_int() else panic("a scroll has a finite length")
