@@ -98,6 +98,13 @@ test "a wrong order is refused, with the reason" with scenarios {
   })
 }
 
+test "a scroll of just 15 bars is accepted, and is the size that's asked for" with scenarios {
+  with_tool(() => {
+    expect run("C249 --bar 16.6").exit_code == 0
+    expect run("C248 --bar 16.6").stderr.contains("needs a size of 249 or more")
+  })
+}
+
 test "no list is printed for a drawing that wasn't saved" with scenarios {
   with_tool(() => {
     lost = run("C240 -o missing/gate.svg")
