@@ -31,6 +31,15 @@ test "a scroll's size is its greatest length over the outside of the bar" {
   }
 }
 
+test "a form can be bent just if it's 15 bars or more, for any bar that's given to a micron" {
+  for microns in 1000..=100_000 {
+    bar = "{microns / 1000}.{(microns % 1000).zero_pad(3)}".to_float() else panic("it's a number")
+    least = (15 * microns).ceil_div(1000)
+    expect Form { shape: :c, size: least }.can_bend(bar)
+    expect not Form { shape: :c, size: least - 1 }.can_bend(bar)
+  }
+}
+
 test "the tightest scroll leaves room for a collar between its turns" {
   shape = each(Shape.all)
   expect not Form { shape, size: 149 }.can_bend(10.0)
