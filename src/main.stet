@@ -31,7 +31,7 @@ Options is cli.Cli { forms as "SCROLL", out as "-o --out" }
 fn main() -> u8 {
   options = cli.read<Options>("scrollwork") catch e { return cli.report(e) }
   if options.forms.first_where(form => not form.can_bend(options.bar)) is some(tight) {
-    least = (scrolls.least_size_in_bars * options.bar).ceil()
+    least = scrolls.least_size(options.bar)
     return io.report(
       2,
       "scrollwork: {tight} is too tight for this bar, which needs a size of {least} or more",

@@ -29,9 +29,16 @@ pub Form is FromText {
 }
 
 // In a scroll of fewer bar thicknesses than this, no collar could pass between the turns of a curl.
-pub const least_size_in_bars = 15.0
+const least_size_in_bars = 15.0
 
-pub fn Form.can_bend(self, bar: Bar) -> Bool { F64(@size) >= least_size_in_bars * bar }
+// Returns the size of the smallest scroll that can be bent from the bar.
+pub fn least_size(bar: Bar) -> F64 {
+  // A product such as 15 * 16.6 comes out a hair too high, but 249 / 15 rounds just as 16.6 did.
+  size = (least_size_in_bars * bar).floor()
+  if size / least_size_in_bars >= bar { size } else { size + 1.0 }
+}
+
+pub fn Form.can_bend(self, bar: Bar) -> Bool { F64(@size) >= least_size(bar) }
 
 // The radius and the degrees of each arc, from the middle of a scroll to its tip.
 table curl(shape: Shape) -> [(F64, F64); 7] {
