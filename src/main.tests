@@ -98,7 +98,7 @@ test "a wrong order is refused, with the reason" with scenarios {
   })
 }
 
-test "a scroll of just 15 bars is accepted, and is the size that's asked for" with scenarios {
+test "a scroll of just 15 bars is accepted, and a refusal names that size" with scenarios {
   with_tool(() => {
     expect run("C249 --bar 16.6").exit_code == 0
     expect run("C248 --bar 16.6").stderr.contains("needs a size of 249 or more")
