@@ -26,13 +26,15 @@ All lengths are in millimetres. A bar's length is measured along its middle and 
 | `C300`, `S360`, … | Each form: its shape, and the scroll's overall length, which has to be at least 15 times the bar |
 | `--width`, `--height` | The inside of the frame |
 | `--arch` | How much of the height is a round arch, up to half the width (0 by default) |
-| `--gap` | The widest ball that may pass through (100) |
+| `--gap` | The widest ball that may pass through, as sampled every 5 mm (100) |
 | `--bar` | The bar's thickness, seen from the front (6) |
 | `--seed` | Another design from the same forms (1) |
 | `--drafts` | How many designs to try while gaps remain (4) |
 | `-o` | Where to save the drawing |
 
-Gaps that it couldn't close are drawn as red circles, with their diameters. A form about as long as the gap limit usually closes them all. A garden gate takes about a second for each draft, and a 10 m square of 3,000 scrolls about a minute and a half.
+Gaps that it couldn't close are drawn as red circles, with their diameters. A form about as long as the gap limit usually closes them all. Between the samples, a ball up to 7.1 mm over the limit may pass with no mark, so if a safety rule sets the limit, give a `--gap` that's 8 mm less.
+
+A garden gate takes about a second for each draft, and a 10 m square of 3,000 scrolls about a minute and a half.
 
 It exits with 0 once there's a drawing, even one with marked gaps, with 1 if it could fasten no scroll, with 2 for a wrong option, and with 3 if the drawing or the list couldn't be written.
 
@@ -44,10 +46,10 @@ It exits with 0 once there's a drawing, even one with marked gaps, with 1 if it 
 - Every collar has room. It's clear of the other collars, of the iron that it doesn't hold, and of the tips of the curls that it does.
 - A chain of collars leads from each scroll to the frame.
 
-These proofs take the measurements on trust. The floating-point geometry, such as the distance between two arcs or the room that a collar takes, is only tested. So is that the gate accepts a good pair, and that a collar points across its bars.
+These proofs take the measurements on trust. The floating-point geometry, such as the distance between two arcs or the room that a collar takes, is only tested. So is that the gate accepts a good pair, that a collar points across its bars, and that they run right through it.
 
 **Proved:**
-- Each scroll is paired with its mirror image. Twins share a collar on the centre line, and any other fastening takes two collars, which mirror each other in place and direction. Reflecting a point or a scroll is only tested.
+- Each scroll is paired with its mirror image. Where twins are fastened to each other, they share one collar on the centre line. Any other fastening takes two collars, which mirror each other in place and direction. Reflecting a point or a scroll is only tested.
 - A design has the frame and the bar that were ordered, and each scroll is named for one of the smith's forms. That it's bent to that shape and size is only tested.
 - The list has one row for each form and length, which counts just the scrolls that have them, and no scroll is left out. Measuring a scroll's length, and printing the rows and totals, are only tested.
 - One collar shape is made for each of the gate's collars. Writing the shapes into the SVG is only tested.
