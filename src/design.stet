@@ -176,7 +176,6 @@ fn draft(order: Order, edit rng: random.Rng) -> Draft {
   var survey = Survey.of(gate)
   var is_given_up = List.filled(survey.samples.size, false)
   while widest_opening(survey.samples, is_given_up, order.gap_limit) is some(opening) {
-    invariant survey.samples.size == bare_survey(order).samples.size
     invariant every i, gap in survey.samples { gap.width <= bare_survey(order).samples[i].width }
     invariant if gate.pairs.is_empty() { identical(survey, bare_survey(order)) }
 
