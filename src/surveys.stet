@@ -1,0 +1,113 @@
+// Measures the gap at any place in the right half of a gate. The left half has the mirror images.
+import ./arcs { Arc, Point, point }
+import ./frames { Frame }
+import ./gates { Gate }
+import ./scrolls { Bar, Scroll }
+
+// Places are whole steps from the origin. Any ball's centre is within 0.036 mm of a place, where a
+// ball passes that's at most 0.071 mm narrower.
+pub const steps_per_mm = 20
+
+// A width that's no more than this over a whole millimetre isn't rounded up. So an error in the
+// arithmetic, or in the drawing's last digit, never makes a gap of a ball that's just the limit.
+const slack = 0.01
+
+pub fn point_at(x: Int, y: Int) -> Point { point(F64(x), F64(y)) / F64(steps_per_mm) }
+
+// The widest ball that passes through the gate with its centre at (x, y). The centre is in steps,
+// and the width is in millimetres, rounded up.
+pub data Gap { x: Int, y: Int, width: Int }
+
+pub fn Gap.centre(self) -> Point { point_at(@x, @y) }
+
+// No ball passes at a point that's in the iron or outside the frame, where clearance is negative.
+fn ball_width(clearance: F64) -> Int {
+  max(2.0 * clearance - slack, 0.0).ceil().to_int() else panic("a clearance is finite")
+}
+
+// Returns the width that the gap would have if the scroll were added.
+pub fn Gap.width_beside(self, scroll: Scroll, bar: Bar) -> Int {
+  if not scroll.is_near(@centre(), (F64(@width) + bar) / 2.0) { return @width }
+  min(@width, ball_width(scroll.distance_to(@centre()) - bar / 2.0))
+}
+
+// A rectangle of places, which includes those on its sides.
+pub data Patch { left: Int, right: Int, bottom: Int, top: Int }
+
+pub fn Patch.has(self, x: Int, y: Int) -> Bool { @left <= x <= @right and @bottom <= y <= @top }
+
+pub fn right_half(frame: Frame) -> Patch {
+  (right, top) = (frame.width * steps_per_mm / 2, frame.height * steps_per_mm)
+  Patch { left: 0, right, bottom: 0, top }
+}
+
+// The half is cut into square tiles of this many steps, so that a place is only measured against
+// the iron around it.
+const tile_size = 400
+const tile_diagonal = 1.42 * F64(tile_size / steps_per_mm)
+
+// `arcs` has every arc that could be the nearest iron to some place in the tile.
+data Tile { centre: Point, clearance: F64, arcs: List<Arc> }
+
+pub type Survey { pub readonly frame: Frame, bar: Bar, columns: Int, tiles: List<Tile> }
+
+pub fn Survey.of(gate: Gate) -> Survey {
+  claim result.frame == gate.frame
+
+  half = right_half(gate.frame)
+  (columns, rows) = (half.right / tile_size + 1, half.top / tile_size + 1)
+  tiles = List.filled_by(columns * rows, i => {
+    (x, y) = (i % columns * tile_size, i / columns * tile_size)
+    centre = point_at(x + tile_size / 2, y + tile_size / 2)
+    Tile { centre, clearance: gate.frame.clearance(centre), arcs: [] }
+  })
+
+  var survey = Survey { frame: gate.frame, bar: gate.bar, columns, tiles }
+  for pair in gate.pairs { survey.add(pair.right) }
+  survey
+}
+
+// Narrows the gaps around a scroll of the right half. Its twin is never nearer to a place there.
+pub fn Survey.add(edit self, scroll: Scroll) {
+  half_bar = @bar / 2.0
+  for edit tile in @tiles {
+    centre = tile.centre
+    if not scroll.is_near(centre, max(tile.clearance, 0.0) + half_bar + tile_diagonal) { continue }
+    tile.clearance = min(tile.clearance, scroll.distance_to(centre) - half_bar)
+    range = tile.clearance + half_bar + tile_diagonal
+    tile.arcs.retain(arc => arc.distance_to(centre) <= range)
+    for arc in scroll.arcs {
+      if arc.distance_to(centre) <= range { tile.arcs.push(arc) }
+    }
+  }
+}
+
+// Returns the distance from a place in the right half to the frame or the nearest scroll.
+fn Survey.clearance(self, x: Int, y: Int) -> F64 {
+  p = point_at(x, y)
+  var least = @frame.clearance(p)
+  for arc in @tiles[y / tile_size * @columns + x / tile_size].arcs {
+    least = min(least, arc.distance_to(p) - @bar / 2.0)
+  }
+
+  least
+}
+
+pub fn Survey.gap_at(self, x: Int, y: Int) -> Gap {
+  Gap { x, y, width: ball_width(@clearance(x, y)) }
+}
+
+// Returns the gap at the place that's nearest to a point, or none if that's off the right half.
+pub fn Survey.nearest(self, p: Point) -> Gap? {
+  half = right_half(@frame)
+  x = try (p.x * F64(steps_per_mm)).round().to_int(0, half.right)
+  y = try (p.y * F64(steps_per_mm)).round().to_int(0, half.top)
+  @gap_at(x, y)
+}
+
+// Returns a width that no gap in the patch is over, which is exact for a patch of one place. A ball
+// that moves from the patch's middle gains no more clearance than the distance that it moves.
+pub fn Survey.bound(self, patch: Patch) -> Int {
+  (x, y) = ((patch.left + patch.right) / 2, (patch.bottom + patch.top) / 2)
+  ball_width(@clearance(x, y) + point_at(patch.right - x, patch.top - y).length())
+}

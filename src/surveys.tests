@@ -1,0 +1,65 @@
+import random
+import ./fixtures { empty_gate, two_pair_gate }
+import ./scrolls { Form, Shape }
+
+test "a width is rounded up, unless it's a whole millimetre" {
+  survey = Survey.of(empty_gate())
+  expect survey.gap_at(0, 1000).width == 100 and survey.gap_at(0, 1001).width == 101
+  expect survey.nearest(point(250.01, 400.0)) == Gap { x: 5000, y: 8000, width: 100 }
+  expect survey.nearest(each(point(-0.1, 9.0), point(300.1, 9.0), point(9.0, 800.1))) is none
+}
+
+test "a collar doesn't close a gap, but a scroll does" {
+  survey = Survey.of(two_pair_gate())
+  expect survey.nearest(point(3.0, 400.0))?.width == 0
+  expect survey.nearest(point(0.0, 400.0))?.width == 1
+}
+
+// Scatters scrolls over the right half of a frame. The survey doesn't mind if they cross.
+fn scattered(edit rng: random.Rng) -> (Survey, List<Scroll>) {
+  (width, height) = (rng.between(100, 900), rng.between(100, 900))
+  frame = Frame { width, height, rise: rng.below(2) * rng.below(min(height, width / 2)) }
+  bar = F64(rng.between(1, 12))
+  var survey = Survey.of(Gate.new(frame, bar)), all = List<Scroll>()
+  for _ in 0..rng.below(12) {
+    var scroll = Form { shape: Shape.all[rng.below(2)], size: rng.between(180, 400) }.bend(bar)
+    scroll.move(rng.float() * 7.0, point(F64(rng.below(width / 2)), F64(rng.below(height))))
+    survey.add(scroll)
+    all.push(scroll)
+  }
+
+  (survey, all)
+}
+
+test "the tiles give the same gap as measuring against every scroll" {
+  var rng = random.new(each(0..40))
+  (survey, all) = scattered(edit rng)
+  half = right_half(survey.frame)
+  for _ in 0..5000 {
+    (x, y) = (rng.below(half.right + 1), rng.below(half.top + 1))
+    var clearance = survey.frame.clearance(point_at(x, y))
+    for scroll in all {
+      clearance = min(clearance, scroll.distance_to(point_at(x, y)) - survey.bar / 2.0)
+    }
+
+    expect survey.gap_at(x, y).width == ball_width(clearance)
+  }
+}
+
+test "no gap in a patch is over its bound" {
+  var rng = random.new(each(0..40))
+  (survey, _) = scattered(edit rng)
+  half = right_half(survey.frame)
+  for _ in 0..2000 {
+    size = 1 << rng.below(14)
+    (left, bottom) = (rng.below(half.right + 1), rng.below(half.top + 1))
+    (right, top) =
+      (min(left + rng.below(size), half.right), min(bottom + rng.below(size), half.top))
+    bound = survey.bound(Patch { left, right, bottom, top })
+    for x in [left, rng.between(left, right), right] {
+      for y in [bottom, rng.between(bottom, top), top] { expect survey.gap_at(x, y).width <= bound }
+    }
+
+    if size == 1 { expect bound == survey.gap_at(left, bottom).width }
+  }
+}
