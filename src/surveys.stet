@@ -36,6 +36,20 @@ pub data Patch { left: Int, right: Int, bottom: Int, top: Int }
 
 pub fn Patch.has(self, x: Int, y: Int) -> Bool { @left <= x <= @right and @bottom <= y <= @top }
 
+pub fn Patch.span(self) -> Int { max(@right - @left, @top - @bottom) }
+
+// Cuts the patch across its longer side, or returns none if it's one place.
+pub fn Patch.halves(self) -> (Patch, Patch)? {
+  if @span() == 0 { return none }
+  if @span() == @right - @left {
+    x = (@left + @right) / 2
+    (Patch { ..self, right: x }, Patch { ..self, left: x + 1 })
+  } else {
+    y = (@bottom + @top) / 2
+    (Patch { ..self, top: y }, Patch { ..self, bottom: y + 1 })
+  }
+}
+
 pub fn right_half(frame: Frame) -> Patch {
   (right, top) = (frame.width * steps_per_mm / 2, frame.height * steps_per_mm)
   Patch { left: 0, right, bottom: 0, top }
@@ -46,10 +60,24 @@ pub fn right_half(frame: Frame) -> Patch {
 const tile_size = 400
 const tile_diagonal = 1.42 * F64(tile_size / steps_per_mm)
 
+// Numbers the tiles of the right half, row by row.
+pub fn Patch.tile_at(self, x: Int, y: Int) -> Int {
+  y / tile_size * (@right / tile_size + 1) + x / tile_size
+}
+
+// Visits each tile of the right half that the gap's ball may reach.
+pub fn Patch.each_tile_near(self, gap: Gap, visit: fn(Int)) {
+  radius = gap.width * steps_per_mm / 2
+  (left, right) = (max(gap.x - radius, 0), min(gap.x + radius, @right))
+  for row in max(gap.y - radius, 0) / tile_size..=min(gap.y + radius, @top) / tile_size {
+    for tile in @tile_at(left, row * tile_size)..=@tile_at(right, row * tile_size) { visit(tile) }
+  }
+}
+
 // `arcs` has every arc that could be the nearest iron to some place in the tile.
 data Tile { centre: Point, clearance: F64, arcs: List<Arc> }
 
-pub type Survey { pub readonly frame: Frame, bar: Bar, columns: Int, tiles: List<Tile> }
+pub type Survey { pub readonly frame: Frame, bar: Bar, tiles: List<Tile> }
 
 pub fn Survey.of(gate: Gate) -> Survey {
   claim result.frame == gate.frame
@@ -62,7 +90,7 @@ pub fn Survey.of(gate: Gate) -> Survey {
     Tile { centre, clearance: gate.frame.clearance(centre), arcs: [] }
   })
 
-  var survey = Survey { frame: gate.frame, bar: gate.bar, columns, tiles }
+  var survey = Survey { frame: gate.frame, bar: gate.bar, tiles }
   for pair in gate.pairs { survey.add(pair.right) }
   survey
 }
@@ -86,7 +114,7 @@ pub fn Survey.add(edit self, scroll: Scroll) {
 fn Survey.clearance(self, x: Int, y: Int) -> F64 {
   p = point_at(x, y)
   var least = @frame.clearance(p)
-  for arc in @tiles[y / tile_size * @columns + x / tile_size].arcs {
+  for arc in @tiles[right_half(@frame).tile_at(x, y)].arcs {
     least = min(least, arc.distance_to(p) - @bar / 2.0)
   }
 
