@@ -1,8 +1,8 @@
 // The list that the smith works from.
 import unicode
-import ./gaps { Gap }
 import ./gates { Gate }
 import ./scrolls { Form, Length, Scroll }
+import ./surveys { Gap }
 
 // The straight bar that one scroll is bent from.
 data Piece { form: Form, length: Int }

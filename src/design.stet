@@ -5,9 +5,10 @@ import random
 import ./arcs { heading, point }
 import ./fitting
 import ./frames { Frame }
-import ./gaps { Gap, Survey }
 import ./gates { Gate, Pair, Support }
+import ./openings { Openings }
 import ./scrolls { Bar, Form, Length, Scroll }
+import ./surveys { Gap, Survey }
 
 pub type Drafts = Int where it >= 1
 
@@ -23,10 +24,13 @@ pub data Order {
 
 const trials_per_form = 160
 
+// How far apart the search looks as it walks across an opening, in millimetres.
+const pace = 5.0
+
 // Returns a place in the opening from which a scroll could reach the iron or its twin, by walking
 // out from the middle in a random direction.
 fn starting_place(survey: Survey, opening: Gap, reach: F64, edit rng: random.Rng) -> Gap {
-  step = heading(rng.float() * tau) * F64(gaps.spacing)
+  step = heading(rng.float() * tau) * pace
   near_enough = min(reach, F64(opening.width) / 2.0) * (0.5 + 0.5 * rng.float())
   var place = opening, at = opening.centre()
   while F64(place.width) / 2.0 > near_enough {
@@ -41,19 +45,19 @@ fn propose(gate: Gate, survey: Survey, opening: Gap, blank: Scroll, edit rng: ra
   claim if result is some(pair) { pair.right.form == blank.form }
 
   start = starting_place(survey, opening, blank.reach, edit rng)
-  clearance = min(start.width / 2, start.x)
-  if clearance == 0 { return none }
+  clearance = min(F64(start.width / 2), start.centre().x)
+  if clearance == 0.0 { return none }
   var scroll = if rng.chance(0.5) { blank.mirrored() } else { blank }
   scroll.move(rng.float() * tau, start.centre())
-  fitting.fit(gate, scroll, F64(clearance))
+  fitting.fit(gate, scroll, clearance)
 }
 
-// How much a sample counts against the design.
+// How much a gap counts against the design.
 fn excess(width: Int, limit: Length) -> F64 {
   if width <= limit { 0.0 } else { 1.0 + (F64(width) / F64(limit)).ln() }
 }
 
-// How much less a sample would count against the design if the scroll were added.
+// How much less a gap would count against the design if the scroll were added.
 fn relief(gap: Gap, scroll: Scroll, order: Order) -> F64 {
   if gap.width <= order.gap_limit { return 0.0 }
   excess(gap.width, order.gap_limit) - excess(gap.width_beside(scroll, order.bar), order.gap_limit)
@@ -70,9 +74,9 @@ fn closed_by(scroll: Scroll, survey: Survey, opening: Gap, order: Order) -> F64 
     }
   }
 
-  // An opening that's barely over the limit has so few wide samples that the grid can miss them
-  // all, so its own sample always counts.
-  max(closed * cell * cell, relief(opening, scroll, order) * F64(gaps.spacing * gaps.spacing))
+  // An opening that's barely over the limit is so small that the grid can miss it, so its own gap
+  // always counts.
+  max(closed * cell * cell, relief(opening, scroll, order) * pace * pace)
 }
 
 // How much a fastening does to stiffen the gate.
@@ -149,48 +153,26 @@ fn fill(
   none
 }
 
-// Returns the widest sample that's over the limit, of those that haven't been given up.
-fn widest_opening(samples: [Gap], is_given_up: [Bool], limit: Length) -> Gap? {
-  var widest: Gap? = none
-  for i, gap in samples {
-    if gap.width > (widest?.width else limit) and not is_given_up[i] { widest = gap }
-  }
-
-  widest
-}
-
+// The widest gap is 0 if no gap is over the limit.
 data Draft { gate: Gate, widest_gap: Int }
-
-spec fn bare_survey(order: Order) -> Survey { Survey.of(Gate.new(order.frame, order.bar)) }
 
 fn draft(order: Order, edit rng: random.Rng) -> Draft {
   claim follows(result.gate, order)
 
-  // No draft has a wider gap than an empty one.
-  claim bare_survey(order).samples.any(gap => result.widest_gap <= gap.width)
-  claim if result.gate.pairs.is_empty() {
-    bare_survey(order).samples.all(gap => gap.width <= result.widest_gap)
-  }
-
   var gate = Gate.new(order.frame, order.bar)
   var survey = Survey.of(gate)
-  var is_given_up = List.filled(survey.samples.size, false)
-  while widest_opening(survey.samples, is_given_up, order.gap_limit) is some(opening) {
-    invariant every i, gap in survey.samples { gap.width <= bare_survey(order).samples[i].width }
-    invariant if gate.pairs.is_empty() { identical(survey, bare_survey(order)) }
-
+  var openings = Openings.of(survey, order.gap_limit)
+  while openings.widest(survey) is some(opening) {
     if not order.forms.any(form => might_fit(form, opening)) { break }
     if fill(order, edit gate, survey, opening, edit rng) is some(scroll) {
       survey.add(scroll)
     } else {
-      for i, gap in survey.samples {
-        if opening.covers(gap) { is_given_up[i] = true }
-      }
+      openings.pass_over(opening)
     }
   }
 
-  widest = survey.samples.max_by(gap => gap.width) else panic("every frame has a sample")
-  Draft { gate, widest_gap: widest.width }
+  var left = Openings.of(survey, order.gap_limit)
+  Draft { gate, widest_gap: left.widest(survey)?.width else 0 }
 }
 
 // Early scrolls can leave a hole that's too wide for the smith and too small for a pair, most often

@@ -1,3 +1,4 @@
+import ./gaps
 import ./scrolls { Shape }
 
 fn order_of(sizes: Str, gap_limit: Length = 100, seed: Int = 1) -> Order {
@@ -12,8 +13,15 @@ fn order_of(sizes: Str, gap_limit: Length = 100, seed: Int = 1) -> Order {
   }
 }
 
+// The widest ball that passes anywhere, measured afresh.
+fn widest_in(gate: Gate) -> Int {
+  survey = Survey.of(gate)
+  var openings = Openings.of(survey, 1)
+  (openings.widest(survey) else panic("no gate is solid")).width
+}
+
 test "with a small enough form, every gap is closed" {
-  order = order_of("C300 S300 C180 C100", seed: each(1, 2, 3))
+  order = order_of("C300 S300 C180 C90", seed: each(1, 2, 3))
   gate = design(order)
   expect gaps.marks_for(gate, 100) == []
   expect gate.scrolls.all(scroll => order.forms.has(scroll.form))
@@ -23,8 +31,7 @@ test "a gap that's barely over the limit is closed too, if a scroll fits in it e
   var rng = random.new(each(0..24))
   (width, height) = (rng.between(400, 800), rng.between(400, 800))
   frame = Frame { width, height, rise: rng.below(2) * rng.below(width / 2) }
-  widths = Survey.of(Gate.new(frame, 6.0)).samples.map(gap => gap.width)
-  limit = (widths.max() else panic("it has samples")) - rng.between(1, 6)
+  limit = widest_in(Gate.new(frame, 6.0)) - rng.between(1, 6)
   sizes = "{Shape.all[rng.below(2)].letter}{rng.between(100, 250)}"
   expect gaps.marks_for(design(Order { ..order_of(sizes, limit), frame }), limit) == []
 }
@@ -45,7 +52,7 @@ test "nothing is added if no gap is too wide, or no scroll fits" {
 
 test "the draft that's kept is the first that closes every gap, or else the first of the best" {
   set_time_limit(120s)
-  (gap_limit, seed) = each((60, 1), (90, 1), (60, 3))
+  (gap_limit, seed) = each((60, 2), (90, 4), (60, 9))
   small = Order { ..order_of("S160 C240"), frame: Frame { width: 500, height: 500 } }
   order = Order { ..small, gap_limit, seed, drafts: 6 }
 
@@ -53,29 +60,36 @@ test "the draft that's kept is the first that closes every gap, or else the firs
   var rng = random.new(order.seed), made = List<Gate>(), widest = List<Int>()
   for _ in 0..order.drafts {
     gate = draft(order, edit rng).gate
-    widest.push(Survey.of(gate).samples.map(gap => gap.width).max() else panic("it has samples"))
+    widest.push(widest_in(gate))
     made.push(gate)
   }
 
   // These seeds were chosen so that neither the first draft nor the last is the one to keep.
   best = widest.find_min_by(width => max(width, order.gap_limit)) else panic("there are drafts")
   expect 0 < best < order.drafts - 1
-  if seed == 3 { expect widest[best + 1..].has(widest[best]) }  // This one has a tie.
+  expect (widest[best] <= gap_limit) == (seed == 4)             // This one closes every gap.
+  if seed == 9 { expect widest[best + 1..].has(widest[best]) }  // This one has a tie.
   expect design(order) == made[best]
+}
+
+fn narrows_wide_gap(scroll: Scroll, survey: Survey, patch: surveys.Patch, order: Order) -> Bool {
+  if survey.bound(patch) <= order.gap_limit { return false }
+  gap = survey.gap_at(patch.left, patch.bottom)
+  if gap.width > order.gap_limit and gap.width_beside(scroll, order.bar) < gap.width { return true }
+
+  // A scroll can only narrow a gap whose ball it reaches.
+  range = F64(survey.bound(patch)) / 2.0 + order.bar + F64(patch.span()) / 10.0
+  if scroll.distance_to(gap.centre()) > range { return false }
+  (first, second) = patch.halves() else return false
+  narrows_wide_gap(scroll, survey, first, order) or narrows_wide_gap(scroll, survey, second, order)
 }
 
 test "each pair narrows a gap that was over the limit" {
   order = order_of("C300 S200 C100", each(70, 150))
   var survey = Survey.of(Gate.new(order.frame, order.bar))
   for pair in design(order).pairs {
-    before = copy survey.samples
+    expect narrows_wide_gap(pair.right, survey, surveys.right_half(order.frame), order)
     survey.add(pair.right)
-    var narrowed = 0
-    for i, gap in before {
-      if gap.width > order.gap_limit and survey.samples[i].width < gap.width { narrowed += 1 }
-    }
-
-    expect narrowed > 0
   }
 }
 

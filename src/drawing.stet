@@ -3,9 +3,9 @@ import markup
 import ./arcs { Point, point }
 import ./cut_list
 import ./frames { Frame }
-import ./gaps { Gap }
 import ./gates { Collar, Gate }
 import ./scrolls { Bar, Length, Scroll }
+import ./surveys { Gap }
 
 const paper = "#faf6ec"
 const iron = "#23262b"
@@ -66,14 +66,15 @@ fn collar_shapes(gate: Gate) -> List<Html> {
 
 // A mark is the ball that would pass, labelled with its diameter.
 fn mark_shape(mark: Gap) -> Html {
-  width = F64(mark.width)
+  (centre, width) = (mark.centre(), F64(mark.width))
+  (x, y) = (number(centre.x), number(-centre.y))
 
   // Close to the centre line, a mark and its mirror image share one label.
-  label: Text = if -mark.width / 4 < mark.x < 0 { "" } else { "{mark.width}" }
+  label: Text = if -width / 4.0 < centre.x < 0.0 { "" } else { "{mark.width}" }
   """
-    <circle class='gap' cx='{mark.x}' cy='{-mark.y}' r='{number(width / 2.0)}' fill-opacity='0.16'
+    <circle class='gap' cx='{x}' cy='{y}' r='{number(width / 2.0)}' fill-opacity='0.16'
       stroke='{red}' stroke-width='{number(width / 100.0)}'/>
-    <text x='{mark.x}' y='{-mark.y}' dy='0.35em' font-size='{number(width / 5.0)}'>{label}</text>
+    <text x='{x}' y='{y}' dy='0.35em' font-size='{number(width / 5.0)}'>{label}</text>
 
     """
 }

@@ -230,28 +230,57 @@ fn read_mark(picture: Picture, index: Int) -> (Dot, F64) {
   (centre, radius)
 }
 
-fn expect_gaps_marked(job: Job, irons: [Iron], marks: [(Dot, F64)]) {
-  for (centre, radius) in marks {
-    // A mark's diameter is rounded up, by less than a millimetre.
-    expect 2.0 * radius > F64(job.gap) and job.inside_by(centre) >= radius - 0.51
-    expect not irons.any(iron => iron.is_within(centre, radius - 0.51 + job.bar / 2.0))
+// The diameter of the ball that passes at a point, given the dots that could be nearest to it.
+fn Job.ball_at(self, p: Dot, dots: [Dot]) -> F64 {
+  var least = F64.infinity()
+  for dot in dots { least = min(least, (dot - p).length_squared()) }
+  2.0 * min(@inside_by(p), least.sqrt() - @bar / 2.0)
+}
 
-    // No wider ball would pass there.
-    expect job.inside_by(centre) <= radius
-      or irons.any(iron => iron.is_within(centre, radius + 0.01 + 0.505 * job.bar))
+// Rolls a ball over a square that reaches `half` each way. It looks at each quarter in turn, until
+// no ball there could be too wide for the limit or for its mark, or the square is a speck.
+fn expect_square_marked(job: Job, middle: Dot, half: F64, dots: [Dot], marks: [(Dot, F64)]) {
+  (ball, range) = (job.ball_at(middle, dots), 1.415 * half)
+  if is_allowed(job, middle, range, ball + 2.0 * range, marks) { return }
+  expect is_allowed(job, middle, 0.0, ball, marks)
+  if half < 0.005 { return }
+
+  near = dots.filter(dot => apart(dot, middle) <= (ball + job.bar) / 2.0 + 2.0 * range)
+  over = marks.filter(((centre, radius)) => apart(centre, middle) <= radius + range)
+  for corner in [vec2(-1.0, -1.0), vec2(-1.0, 1.0), vec2(1.0, -1.0), vec2(1.0, 1.0)] {
+    expect_square_marked(job, middle + corner * (half / 2.0), half / 2.0, near, over)
   }
+}
 
-  ball = F64(job.gap) / 2.0 + 0.01  // The drawing is rounded, and dots aren't quite a curve.
-  for column in -(job.width / 10)..=job.width / 10 {
-    x = F64(5 * column)
-    near = irons.flat_map(iron => iron.dots.filter(dot => (dot.x - x).abs() <= ball + job.bar))
-    for y in 0..=job.height by 5 {
-      p = vec2(x, F64(-y))
-      expect job.inside_by(p) <= ball
-        or marks.any(((centre, radius)) => apart(centre, p) <= radius)
-        or near.any(dot => apart(dot, p) <= ball + job.bar / 2.0)
+// Whether a ball of this width may pass anywhere within `range` of a point. The measure may be out
+// by 0.1 mm.
+fn is_allowed(job: Job, p: Dot, range: F64, ball: F64, marks: [(Dot, F64)]) -> Bool {
+  ball <= F64(job.gap) + 0.1
+    or marks.any(
+      ((centre, radius)) => ball <= 2.0 * radius + 0.1 and apart(centre, p) + range <= radius
+    )
+}
+
+fn expect_gaps_marked(job: Job, irons: [Iron], marks: [(Dot, F64)]) {
+  dots = irons.flat_map(iron => iron.dots)
+  for i, (centre, radius) in marks {
+    // A mark is a ball over the limit, with its diameter rounded up to a whole millimetre.
+    ball = job.ball_at(centre, dots)
+    expect ball > F64(job.gap) and radius * 2.0 == (radius * 2.0).round()
+    expect 2.0 * radius - 1.0 < ball <= 2.0 * radius + 0.1
+    image = centre * vec2(-1.0, 1.0)
+    expect marks.count(mark => mark == (image, radius)) == 1
+
+    // It isn't heaped on one that covers it already.
+    for j, (other, other_radius) in marks {
+      if j != i and other != image and other_radius >= radius {
+        expect apart(centre, other) > other_radius - 0.1
+      }
     }
   }
+
+  half = F64(max(job.width, job.height)) / 2.0
+  expect_square_marked(job, vec2(0.0, -half), half, dots, marks)
 }
 
 // The frame is a wide line, whose inner half is painted over. That and the paper have to come

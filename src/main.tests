@@ -41,7 +41,7 @@ test "each seed gives its own design, and the default is 1" with scenarios {
 test "it makes as many drafts as it's asked for, and the default is 4" with scenarios {
   set_time_limit(120s)
   with_tool(() => {
-    (seed, better) = each((3, 4), (1, 5))
+    (seed, better) = each((4, 4), (10, 5))
     order = "C240 S160 --gap 60 --seed {seed}"
     widest = [better - 1, better].map(drafts => {
       line = run("{order} --drafts {drafts}").stdout.cut_text("the widest ").1 else ""
@@ -57,7 +57,7 @@ test "it makes as many drafts as it's asked for, and the default is 4" with scen
 // the widest gap as it was.
 test "a draft with scrolls is kept, though an empty one has no wider gap" with scenarios {
   with_tool(() => {
-    order = "--width 372 --height 1807 --arch 183 -o gate.svg C349"
+    order = "--width 372 --height 1807 --arch 183 --seed 17 -o gate.svg C349"
     expect run_command("{order} --drafts 3").exit_code == 1
     done = run_command(order)
     expect done.exit_code == 0 and done.stdout.ends_with("the widest 372 mm\n")
@@ -66,6 +66,41 @@ test "a draft with scrolls is kept, though an empty one has no wider gap" with s
 
 test "a frame with no wide gap stays empty" with scenarios {
   with_tool(() => { expect run("C240 --gap 500").stdout.contains("Collars: 0 ") })
+}
+
+test "a frame that passes a ball of just the limit has no gap over it" with scenarios {
+  (order, frame, limit) = each(
+    ("--width 1000 --height 100", "1000 x 100 mm", 100),
+    ("--width 1000 --height 104", "1000 x 104 mm", 104),
+    ("--width 206 --height 103 --arch 103", "206 x 103 mm, arch 103 mm", 103),
+  )
+  stdout = """
+    Frame {frame}, bar 6 mm
+
+    Scroll  Count  Each (mm)  Total (mm)
+    All         0                      0
+
+    Collars: 0 (0 to the frame, 0 between scrolls)
+    Gaps over {limit} mm: none
+
+    """
+  with_tool(() => {
+    expect run_command("{order} --gap {limit} C90 -o gate.svg")
+      == CommandResult { exit_code: 0, stdout }
+  })
+}
+
+test "a gap that's barely over the limit is refused if no scroll fits" with scenarios {
+  order = each(
+    "--width 1000 --height 104 --gap 100 C2000",
+    "--width 1000 --height 101 --gap 100 C2000",
+    "--width 206 --height 103 --arch 103 --gap 102 C2000",
+    "--width 104 --height 104 --gap 103 C300",
+  )
+  with_tool(() => {
+    refused = run_command("{order} -o gate.svg")
+    expect refused.exit_code == 1 and refused.stdout == "" and refused.stderr.contains("fasten")
+  })
 }
 
 test "if no scroll fits, it says so and keeps the old drawing" with scenarios {
@@ -141,7 +176,8 @@ const odd_jobs: List<Job> = [
 ]
 
 test "a frieze that's barely taller than the gap limit gets its scrolls" with scenarios {
-  job = Job { width: 2000, height: 110, arch: 0, bar: 6.0, gap: 100, sizes: "C180" }
+  (width, height, sizes) = each((2000, 110, "C180"), (1000, 104, "C90"))
+  job = Job { width, height, arch: 0, bar: 6.0, gap: 100, sizes }
   with_tool(() => make_and_inspect(job))
 }
 

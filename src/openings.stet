@@ -17,11 +17,11 @@ pub fn covers(gap: Gap, patch: Patch) -> Bool {
 data Lead { patch: Patch, bound: Int }
 
 // Of gaps that are equally wide, one on the centre line comes first, since it needs no second mark
-// for its mirror image. After that, the smaller patch is closer to giving an answer.
+// for its mirror image. After that it's the lowest, so that a tall frame is filled from the bottom.
 fn comes_first(a: Lead, b: Lead) -> Bool {
   if a.bound != b.bound { return a.bound > b.bound }
   if (a.patch.left == 0) != (b.patch.left == 0) { return a.patch.left == 0 }
-  a.patch.span() < b.patch.span()
+  a.patch.bottom < b.patch.bottom
 }
 
 // `nearby` has, for each tile, the positions in `passed` of the balls that may reach it.

@@ -137,5 +137,8 @@ pub fn Survey.nearest(self, p: Point) -> Gap? {
 // that moves from the patch's middle gains no more clearance than the distance that it moves.
 pub fn Survey.bound(self, patch: Patch) -> Int {
   (x, y) = ((patch.left + patch.right) / 2, (patch.bottom + patch.top) / 2)
-  ball_width(@clearance(x, y) + point_at(patch.right - x, patch.top - y).length())
+  moved = ball_width(@clearance(x, y) + point_at(patch.right - x, patch.top - y).length())
+
+  // Without this, a long frame's middle would have to be measured at every step.
+  min(moved, min(@frame.width, @frame.height))
 }
