@@ -1,8 +1,9 @@
 // Marks the gaps in a gate that are too wide.
+import ./arcs { Point, distance }
 import ./gates { Gate }
-import ./openings { Openings }
+import ./openings { Openings, covers }
 import ./scrolls { Length }
-import ./surveys { Gap, Survey }
+import ./surveys { Gap, Patch, Survey, point_at }
 
 // Returns the marks of both halves, widest first.
 pub fn marks_for(gate: Gate, limit: Length) -> List<Gap> {
@@ -36,6 +37,59 @@ spec fn is_mirror_image(a: Gap, b: Gap) -> Bool {
 // One opening has many gaps, so a gap only gets its own mark if no mark so far covers it.
 fn choose_marks(survey: Survey, limit: Length) -> List<Gap> {
   var openings = Openings.of(survey, limit)
-  while openings.widest(survey) is some(gap) { openings.pass_over(gap) }
+  while openings.widest(survey) is some(gap) { openings.pass_over(centred(gap, survey, openings)) }
   openings.passed
+}
+
+// Floods the gap's opening in strides of so many steps, and returns the points just outside it.
+// Returns none if it's too long for one mark, or has one already.
+fn rim_around(gap: Gap, stride: Int, survey: Survey, openings: Openings) -> List<Point>? {
+  half = surveys.right_half(survey.frame)
+  var rim = List<Point>(), seen = Set.of([(gap.x, gap.y)]), wet: List<Gap> = [gap]
+  while wet.pop() is some(from) {
+    if distance(from.centre(), gap.centre()) > F64(gap.width) { return none }
+    for x in [from.x - stride, from.x, from.x + stride] {
+      for y in [from.y - stride, from.y, from.y + stride] {
+        if not seen.add((x, y)) { continue }
+        if half.has(x, y) and survey.gap_at(x, y).width > openings.limit {
+          next = survey.gap_at(x, y)
+          if openings.is_passed(next.place(), next.width) { return none }
+          wet.push(next)
+        } else {
+          rim.push(point_at(x, y))
+        }
+      }
+    }
+  }
+
+  rim
+}
+
+// An opening's widest ball may pass at many places, as it does between parallel bars. If one mark
+// could cover the whole opening, this returns the ball that's nearest to all of its rim.
+fn centred(gap: Gap, survey: Survey, openings: Openings) -> Gap {
+  stride = max(gap.width / 2, 4)
+  rim = rim_around(gap, stride, survey, openings) else return gap
+  stride_mm = F64(stride) / F64(surveys.steps_per_mm)
+  var best = gap, least = F64(gap.width) / 2.0 + 2.0 * stride_mm
+
+  // A mark on the centre line stays there, or it would become two.
+  half = surveys.right_half(survey.frame)
+  var patches: List<Patch> = [if gap.x == 0 { Patch { ..half, right: 0 } } else { half }]
+  while patches.pop() is some(patch) {
+    if survey.bound(patch) < gap.width { continue }
+    (x, y) = patch.middle()
+    farthest = rim.map(p => distance(p, point_at(x, y))).max() else panic("an opening has a rim")
+    ball = survey.gap_at(x, y)
+    if farthest < least and ball.width == gap.width and covers(ball, gap.place()) {
+      (best, least) = (ball, farthest)
+    }
+
+    if farthest - patch.reach() < least - stride_mm / 8.0
+        and patch.halves() is some((first, second)) {
+      patches.extend([first, second])
+    }
+  }
+
+  best
 }

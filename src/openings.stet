@@ -26,7 +26,7 @@ fn comes_first(a: Lead, b: Lead) -> Bool {
 
 // `nearby` has, for each tile, the positions in `passed` of the balls that may reach it.
 pub type Openings {
-  limit: Length,
+  pub readonly limit: Length,
   half: Patch,
   leads: Heap<Lead>,
   pub readonly passed: List<Gap>,

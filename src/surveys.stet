@@ -36,16 +36,25 @@ pub data Patch { left: Int, right: Int, bottom: Int, top: Int }
 
 pub fn Patch.has(self, x: Int, y: Int) -> Bool { @left <= x <= @right and @bottom <= y <= @top }
 
+pub fn Gap.place(self) -> Patch { Patch { left: @x, right: @x, bottom: @y, top: @y } }
+
+pub fn Patch.middle(self) -> (Int, Int) { ((@left + @right) / 2, (@bottom + @top) / 2) }
+
+// No place in the patch is more than this many millimetres from its middle.
+pub fn Patch.reach(self) -> F64 {
+  (x, y) = @middle()
+  point_at(@right - x, @top - y).length()
+}
+
 pub fn Patch.span(self) -> Int { max(@right - @left, @top - @bottom) }
 
 // Cuts the patch across its longer side, or returns none if it's one place.
 pub fn Patch.halves(self) -> (Patch, Patch)? {
   if @span() == 0 { return none }
+  (x, y) = @middle()
   if @span() == @right - @left {
-    x = (@left + @right) / 2
     (Patch { ..self, right: x }, Patch { ..self, left: x + 1 })
   } else {
-    y = (@bottom + @top) / 2
     (Patch { ..self, top: y }, Patch { ..self, bottom: y + 1 })
   }
 }
@@ -136,8 +145,8 @@ pub fn Survey.nearest(self, p: Point) -> Gap? {
 // Returns a width that no gap in the patch is over, which is exact for a patch of one place. A ball
 // that moves from the patch's middle gains no more clearance than the distance that it moves.
 pub fn Survey.bound(self, patch: Patch) -> Int {
-  (x, y) = ((patch.left + patch.right) / 2, (patch.bottom + patch.top) / 2)
-  moved = ball_width(@clearance(x, y) + point_at(patch.right - x, patch.top - y).length())
+  (x, y) = patch.middle()
+  moved = ball_width(@clearance(x, y) + patch.reach())
 
   // Without this, a long frame's middle would have to be measured at every step.
   min(moved, min(@frame.width, @frame.height))
