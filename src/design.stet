@@ -5,6 +5,7 @@ import random
 import ./arcs { heading, point }
 import ./fitting
 import ./frames { Frame }
+import ./gaps
 import ./gates { Gate, Pair, Support }
 import ./openings { Openings }
 import ./scrolls { Bar, Form, Length, Scroll }
@@ -171,13 +172,19 @@ fn draft(order: Order, edit rng: random.Rng) -> Draft {
     }
   }
 
-  var left = Openings.of(survey, order.gap_limit)
-  Draft { gate, widest_gap: left.widest(survey)?.width else 0 }
+  Draft { widest_gap: gaps.widest_mark(gate, order.gap_limit), gate }
+}
+
+// Each mark is a hole that the smith has to close by hand. They're slow to count, so that's left
+// until there's a tie.
+fn is_better(a: Draft, b: Draft, limit: Length) -> Bool {
+  if a.gate.pairs.is_empty() != b.gate.pairs.is_empty() { return b.gate.pairs.is_empty() }
+  if a.widest_gap != b.widest_gap { return a.widest_gap < b.widest_gap }
+  gaps.marks_for(a.gate, limit).size < gaps.marks_for(b.gate, limit).size
 }
 
 // Early scrolls can leave a hole that's too wide for the smith and too small for a pair, most often
-// on the centre line. So this starts again a few times, and keeps the draft whose widest gap is
-// least. An empty draft can tie for that, so it always gives way.
+// on the centre line. So this starts again a few times, and keeps the first of the best drafts.
 fn best_draft(order: Order) -> Draft {
   claim follows(result.gate, order)
   claim any draft(_, _) returned made { identical(made, result) }
@@ -201,7 +208,7 @@ fn best_draft(order: Order) -> Draft {
   for _ in 1..order.drafts {
     if best.widest_gap <= order.gap_limit { break }
     next = draft(order, edit rng)
-    if next.widest_gap < best.widest_gap or best.gate.pairs.is_empty() { best = next }
+    if is_better(next, best, order.gap_limit) { best = next }
   }
 
   best

@@ -1,4 +1,4 @@
-import ./gaps
+import ./fixtures
 import ./scrolls { Shape }
 
 fn order_of(sizes: Str, gap_limit: Length = 100, seed: Int = 1) -> Order {
@@ -67,9 +67,44 @@ test "the draft that's kept is the first that closes every gap, or else the firs
   // These seeds were chosen so that neither the first draft nor the last is the one to keep.
   best = widest.find_min_by(width => max(width, order.gap_limit)) else panic("there are drafts")
   expect 0 < best < order.drafts - 1
-  expect (widest[best] <= gap_limit) == (seed == 4)             // This one closes every gap.
-  if seed == 9 { expect widest[best + 1..].has(widest[best]) }  // This one has a tie.
+
+  // Seed 4 closes every gap, and with seed 9 the last draft ties in both its gap and its marks.
+  expect (widest[best] <= gap_limit) == (seed == 4)
+  if seed == 9 {
+    expect widest[5] == widest[best] and made[5] != made[best]
+    expect gaps.marks_for(made[5], gap_limit).size == gaps.marks_for(made[best], gap_limit).size
+  }
+
   expect design(order) == made[best]
+}
+
+// Returns the drafts for a narrow panel, each with its widest gap and its count of marks.
+fn panel_drafts(seed: Int) -> (Order, List<Gate>, List<(Int, Int)>) {
+  order = Order { ..order_of("S251", seed: seed), frame: Frame { width: 168, height: 1574 } }
+  var rng = random.new(seed), made = List<Gate>()
+  for _ in 0..order.drafts { made.push(draft(order, edit rng).gate) }
+  scores = made.map(gate => (widest_in(gate), gaps.marks_for(gate, order.gap_limit).size))
+  (order, made, scores)
+}
+
+test "a tie in the widest gap goes to the draft with fewest marks, and then to the earliest" {
+  (order, made, scores) = panel_drafts(52)
+  expect scores == [(168, 4), (168, 2), (168, 2), (168, 4)] and made[1] != made[2]
+  expect design(order) == made[1]
+}
+
+test "a narrower gap counts for more than fewer marks" {
+  (order, made, scores) = panel_drafts(1)
+  expect scores == [(168, 2), (151, 3), (168, 2), (168, 2)]
+  expect design(order) == made[1]
+}
+
+test "an empty draft gives way to one with scrolls, however many marks that has" {
+  empty = Draft { gate: fixtures.empty_gate(), widest_gap: 600 }
+  filled = Draft { gate: fixtures.gate_of([fixtures.level_pair(700.0)]), widest_gap: 600 }
+  expect widest_in(filled.gate) == 600
+  expect gaps.marks_for(filled.gate, 599).size >= gaps.marks_for(empty.gate, 599).size
+  expect is_better(filled, empty, 599) and not is_better(empty, filled, 599)
 }
 
 fn narrows_wide_gap(scroll: Scroll, survey: Survey, patch: surveys.Patch, order: Order) -> Bool {

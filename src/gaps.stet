@@ -10,6 +10,13 @@ pub fn marks_for(gate: Gate, limit: Length) -> List<Gap> {
   with_mirror_images(choose_marks(Survey.of(gate), limit))
 }
 
+// Returns the width of the widest mark, or 0 if there's none, without finding the others.
+pub fn widest_mark(gate: Gate, limit: Length) -> Int {
+  survey = Survey.of(gate)
+  var openings = Openings.of(survey, limit)
+  openings.widest(survey)?.width else 0
+}
+
 fn with_mirror_images(rights: [Gap]) -> List<Gap> {
   proved require rights.all(right => right.x >= 0)
 

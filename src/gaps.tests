@@ -6,7 +6,7 @@ import ./frames { Frame }
 import ./scrolls { Form, Scroll }
 
 test "a gap is marked only if it's over the limit" {
-  expect marks_for(empty_gate(), 600) == []
+  expect marks_for(empty_gate(), 600) == [] and widest_mark(empty_gate(), 600) == 0
   expect marks_for(empty_gate(), 599) is [Gap { x: 0, y, width: 600 }] and 5990 < y < 10_010
 }
 
@@ -22,6 +22,7 @@ test "every wide ball of either half is under a mark, and each mark has its true
   all = gate.scrolls
   limit = each(1, 40, 100, 250)
   marks = marks_for(gate, limit)
+  expect marks.map(mark => mark.width).max() == widest_mark(gate, limit)
   for mark in marks {
     width = plain_width(all, mark.centre())
     expect width > F64(limit) and F64(mark.width) == (width - 0.01).ceil()
