@@ -157,13 +157,28 @@ fn fill(
 // The widest gap is 0 if no gap is over the limit.
 data Draft { gate: Gate, widest_gap: Int }
 
+spec fn bare_gap(order: Order) -> Int {
+  gaps.widest_mark(Gate.new(order.frame, order.bar), order.gap_limit)
+}
+
 fn draft(order: Order, edit rng: random.Rng) -> Draft {
   claim follows(result.gate, order)
+  claim result.widest_gap == gaps.widest_mark(result.gate, order.gap_limit)
+
+  // A frame with no gap over the limit stays empty, and no other is left empty without a gap.
+  claim (result.gate.pairs.is_empty() and result.widest_gap == 0) == (bare_gap(order) == 0)
 
   var gate = Gate.new(order.frame, order.bar)
   var survey = Survey.of(gate)
   var openings = Openings.of(survey, order.gap_limit)
   while openings.widest(survey) is some(opening) {
+    invariant openings.half == surveys.right_half(survey.frame)
+    invariant if gate.pairs.is_empty() { identical(gate, Gate.new(order.frame, order.bar)) }
+    invariant bare_gap(order) != 0
+      or gate.pairs.is_empty()
+        and identical(survey, Survey.of(gate))
+        and identical(openings, Openings.of(survey, order.gap_limit))
+
     if not order.forms.any(form => might_fit(form, opening)) { break }
     if fill(order, edit gate, survey, opening, edit rng) is some(scroll) {
       survey.add(scroll)
@@ -178,9 +193,19 @@ fn draft(order: Order, edit rng: random.Rng) -> Draft {
 // Each mark is a hole that the smith has to close by hand. They're slow to count, so that's left
 // until there's a tie.
 fn is_better(a: Draft, b: Draft, limit: Length) -> Bool {
+  claim result == outranks(a, b, limit)
+
   if a.gate.pairs.is_empty() != b.gate.pairs.is_empty() { return b.gate.pairs.is_empty() }
   if a.widest_gap != b.widest_gap { return a.widest_gap < b.widest_gap }
   gaps.marks_for(a.gate, limit).size < gaps.marks_for(b.gate, limit).size
+}
+
+spec fn outranks(a: Draft, b: Draft, limit: Length) -> Bool {
+  not a.gate.pairs.is_empty() and b.gate.pairs.is_empty()
+    or a.gate.pairs.is_empty() == b.gate.pairs.is_empty()
+      and (a.widest_gap < b.widest_gap
+        or a.widest_gap == b.widest_gap
+          and gaps.marks_for(a.gate, limit).size < gaps.marks_for(b.gate, limit).size)
 }
 
 // Early scrolls can leave a hole that's too wide for the smith and too small for a pair, most often
@@ -188,7 +213,19 @@ fn is_better(a: Draft, b: Draft, limit: Length) -> Bool {
 fn best_draft(order: Order) -> Draft {
   claim follows(result.gate, order)
   claim any draft(_, _) returned made { identical(made, result) }
-  claim every draft(_, _) returned made { result.widest_gap <= made.widest_gap }
+
+  // No draft is better than the one that's kept, and it's better than all that came before it.
+  claim every draft(_, _) returned made { not outranks(made, result, order.gap_limit) }
+  claim any at, kept in draft.calls {
+    kept.result is some(same) and identical(same, result) and every earlier in draft.calls[..at] {
+      earlier.result is some(made) and outranks(result, made, order.gap_limit)
+    }
+  }
+
+  // The smith is never left with a wider gap than another design would have given him.
+  claim every draft(_, _) returned made {
+    made.gate.pairs.is_empty() or result.widest_gap <= made.widest_gap
+  }
 
   // The gate is only left empty if no draft fastened a scroll.
   claim if result.gate.pairs.is_empty() {
@@ -205,10 +242,24 @@ fn best_draft(order: Order) -> Draft {
 
   var rng = random.new(order.seed)
   var best = draft(order, edit rng)
+  spec var kept_at = 0
   for _ in 1..order.drafts {
+    invariant 0 <= kept_at < draft.calls.size
+    invariant draft.calls[kept_at].result is some(same) and identical(same, best)
+    invariant every earlier in draft.calls[..kept_at] {
+      earlier.result is some(made) and outranks(best, made, order.gap_limit)
+    }
+
+    invariant every call in draft.calls {
+      call.result is some(made) and not outranks(made, best, order.gap_limit)
+    }
+
     if best.widest_gap <= order.gap_limit { break }
     next = draft(order, edit rng)
-    if is_better(next, best, order.gap_limit) { best = next }
+    if is_better(next, best, order.gap_limit) {
+      best = next
+      spec kept_at = draft.calls.size - 1
+    }
   }
 
   best

@@ -1,20 +1,51 @@
 // Marks the gaps in a gate that are too wide.
 import ./arcs { Point, distance }
 import ./gates { Gate }
-import ./openings { Openings, covers }
+import ./openings { Openings, covers, is_marked, is_under }
 import ./scrolls { Length }
 import ./surveys { Gap, Patch, Survey, point_at }
 
 // Returns the marks of both halves, widest first.
 pub fn marks_for(gate: Gate, limit: Length) -> List<Gap> {
+  // Every ball over the limit is marked on both sides, and every mark is a gap over the limit.
+  claim every ball: Gap {
+    if ball.width > limit and Survey.of(gate).bounds(ball) {
+      is_marked(result, ball) and is_marked(result, Gap { ..ball, x: -ball.x })
+    }
+  }
+
+  claim every mark in result {
+    mark.width > limit and Survey.of(gate).measures(Gap { ..mark, x: mark.x.abs() })
+  }
+
+  claim every mark in result { result.any(image => is_mirror_image(mark, image)) }
+
   with_mirror_images(choose_marks(Survey.of(gate), limit))
 }
 
 // Returns the width of the widest mark, or 0 if there's none, without finding the others.
 pub fn widest_mark(gate: Gate, limit: Length) -> Int {
+  claim every ball: Gap {
+    if ball.width > limit and Survey.of(gate).bounds(ball) { ball.width <= result }
+  }
+
+  claim result == 0
+    or result > limit and any gap: Gap { gap.width == result and Survey.of(gate).measures(gap) }
+
   survey = Survey.of(gate)
   var openings = Openings.of(survey, limit)
   openings.widest(survey)?.width else 0
+}
+
+// Provided that the survey's bounds hold, drafts are compared by the gap that the list would give.
+pub proof fn widest_mark_is_as_listed(gate: Gate, limit: Length) {
+  claim if Survey.of(gate) returns survey
+      and marks_for(gate, limit) returns marks
+      and widest_mark(gate, limit) returns widest
+      and survey.is_sound() {
+    marks.all(mark => mark.width <= widest)
+      and (widest == 0 or marks.any(mark => mark.width == widest))
+  }
 }
 
 fn with_mirror_images(rights: [Gap]) -> List<Gap> {
@@ -41,10 +72,30 @@ spec fn is_mirror_image(a: Gap, b: Gap) -> Bool {
   b.x == -a.x and b.y == a.y and b.width == a.width
 }
 
+proof fn mirroring_keeps_cover(right: Gap, left: Gap, x: Int, y: Int) {
+  about is_mirror_image(right, left), is_under(right, x, y)
+  claim if is_mirror_image(right, left) and is_under(right, x, y) { is_under(left, -x, y) }
+}
+
 // One opening has many gaps, so a gap only gets its own mark if no mark so far covers it.
 fn choose_marks(survey: Survey, limit: Length) -> List<Gap> {
+  claim every ball: Gap {
+    if ball.width > limit and survey.bounds(ball) { is_marked(result, ball) }
+  }
+
+  claim every mark in result { mark.width > limit and survey.measures(mark) }
+
   var openings = Openings.of(survey, limit)
-  while openings.widest(survey) is some(gap) { openings.pass_over(centred(gap, survey, openings)) }
+  while openings.widest(survey) is some(gap) {
+    invariant openings.limit == limit and openings.half == surveys.right_half(survey.frame)
+    invariant every mark in openings.passed { mark.width > limit and survey.measures(mark) }
+    invariant every ball: Gap {
+      if ball.width > limit and survey.bounds(ball) { openings.accounts_for(ball) }
+    }
+
+    openings.pass_over(centred(gap, survey, openings))
+  }
+
   openings.passed
 }
 
@@ -75,6 +126,9 @@ fn rim_around(gap: Gap, stride: Int, survey: Survey, openings: Openings) -> List
 // An opening's widest ball may pass at many places, as it does between parallel bars. If one mark
 // could cover the whole opening, this returns the ball that's nearest to all of its rim.
 fn centred(gap: Gap, survey: Survey, openings: Openings) -> Gap {
+  claim result.width == gap.width
+  claim if survey.measures(gap) { survey.measures(result) }
+
   stride = max(gap.width / 2, 4)
   rim = rim_around(gap, stride, survey, openings) else return gap
   stride_mm = F64(stride) / F64(surveys.steps_per_mm)
@@ -84,6 +138,8 @@ fn centred(gap: Gap, survey: Survey, openings: Openings) -> Gap {
   half = surveys.right_half(survey.frame)
   var patches: List<Patch> = [if gap.x == 0 { Patch { ..half, right: 0 } } else { half }]
   while patches.pop() is some(patch) {
+    invariant every part in patches { part.is_part_of(half) }
+
     if survey.bound(patch) < gap.width { continue }
     (x, y) = patch.middle()
     farthest = rim.map(p => distance(p, point_at(x, y))).max() else panic("an opening has a rim")

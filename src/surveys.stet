@@ -36,6 +36,10 @@ pub data Patch { left: Int, right: Int, bottom: Int, top: Int }
 
 pub fn Patch.has(self, x: Int, y: Int) -> Bool { @left <= x <= @right and @bottom <= y <= @top }
 
+pub spec fn Patch.is_part_of(self, whole: Patch) -> Bool {
+  whole.left <= @left <= @right <= whole.right and whole.bottom <= @bottom <= @top <= whole.top
+}
+
 pub fn Gap.place(self) -> Patch { Patch { left: @x, right: @x, bottom: @y, top: @y } }
 
 pub fn Patch.middle(self) -> (Int, Int) { ((@left + @right) / 2, (@bottom + @top) / 2) }
@@ -50,6 +54,16 @@ pub fn Patch.span(self) -> Int { max(@right - @left, @top - @bottom) }
 
 // Cuts the patch across its longer side, or returns none if it's one place.
 pub fn Patch.halves(self) -> (Patch, Patch)? {
+  proved require 0 <= @left <= @right, 0 <= @bottom <= @top
+
+  // No place is lost.
+  claim (result is none) == (@left == @right and @bottom == @top)
+  claim if result is some((first, second)) {
+    first.is_part_of(self) and second.is_part_of(self) and every gap: Gap {
+      if @has(gap.x, gap.y) { first.has(gap.x, gap.y) or second.has(gap.x, gap.y) }
+    }
+  }
+
   if @span() == 0 { return none }
   (x, y) = @middle()
   if @span() == @right - @left {
@@ -60,6 +74,10 @@ pub fn Patch.halves(self) -> (Patch, Patch)? {
 }
 
 pub fn right_half(frame: Frame) -> Patch {
+  // It reaches from the centre line to the side, and from the bottom to the top.
+  claim result.left == 0 and 2 * result.right == frame.width * steps_per_mm
+  claim result.bottom == 0 and result.top == frame.height * steps_per_mm
+
   (right, top) = (frame.width * steps_per_mm / 2, frame.height * steps_per_mm)
   Patch { left: 0, right, bottom: 0, top }
 }
@@ -87,6 +105,8 @@ pub fn Patch.each_tile_near(self, gap: Gap, visit: fn(Int)) {
 data Tile { centre: Point, clearance: F64, arcs: List<Arc> }
 
 pub type Survey { pub readonly frame: Frame, bar: Bar, tiles: List<Tile> }
+  claim @tiles.size
+    == (right_half(@frame).right / tile_size + 1) * (right_half(@frame).top / tile_size + 1)
 
 pub fn Survey.of(gate: Gate) -> Survey {
   claim result.frame == gate.frame
@@ -150,4 +170,25 @@ pub fn Survey.bound(self, patch: Patch) -> Int {
 
   // Without this, a long frame's middle would have to be measured at every step.
   min(moved, min(@frame.width, @frame.height))
+}
+
+// Whether a ball is within the bound of every patch that holds its centre. The proofs take it on
+// trust that this is so of every ball that passes, since it rests on floating-point geometry.
+pub spec fn Survey.bounds(self, ball: Gap) -> Bool {
+  right_half(@frame).has(ball.x, ball.y) and every patch: Patch {
+    if patch.is_part_of(right_half(@frame)) and patch.has(ball.x, ball.y) {
+      ball.width <= @bound(patch)
+    }
+  }
+}
+
+// Whether this is the gap that's measured at a place in the right half.
+pub spec fn Survey.measures(self, gap: Gap) -> Bool {
+  right_half(@frame).has(gap.x, gap.y) and gap == @gap_at(gap.x, gap.y)
+}
+
+pub spec fn Survey.is_sound(self) -> Bool {
+  every gap: Gap {
+    if @measures(gap) { @bounds(gap) }
+  }
 }
