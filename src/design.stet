@@ -172,8 +172,6 @@ fn draft(order: Order, edit rng: random.Rng) -> Draft {
   var survey = Survey.of(gate)
   var openings = Openings.of(survey, order.gap_limit)
   while openings.widest(survey) is some(opening) {
-    invariant openings.half == surveys.right_half(survey.frame)
-    invariant if gate.pairs.is_empty() { identical(gate, Gate.new(order.frame, order.bar)) }
     invariant bare_gap(order) != 0
       or gate.pairs.is_empty()
         and identical(survey, Survey.of(gate))

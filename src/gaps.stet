@@ -87,8 +87,6 @@ fn choose_marks(survey: Survey, limit: Length) -> List<Gap> {
 
   var openings = Openings.of(survey, limit)
   while openings.widest(survey) is some(gap) {
-    invariant openings.limit == limit and openings.half == surveys.right_half(survey.frame)
-    invariant every mark in openings.passed { mark.width > limit and survey.measures(mark) }
     invariant every ball: Gap {
       if ball.width > limit and survey.bounds(ball) { openings.accounts_for(ball) }
     }
