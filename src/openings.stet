@@ -73,7 +73,7 @@ pub fn Openings.of(survey: Survey, limit: Length) -> Openings {
   }
 
   half = surveys.right_half(survey.frame)
-  nearby = List.filled(half.tile_at(half.right, half.top) + 1, List<Int>())
+  nearby = List.filled(half.tile_count(), List<Int>())
   var openings = Openings { limit, half, leads: Heap<Lead>(), passed: [], nearby }
   openings.follow(half, survey)
   openings

@@ -83,18 +83,20 @@ pub fn right_half(frame: Frame) -> Patch {
 }
 
 // The half is cut into square tiles of this many steps, so that a place is only measured against
-// the iron around it.
-const tile_size = 400
-const tile_diagonal = 1.42 * F64(tile_size / steps_per_mm)
+// the iron around it. A small frame is likely to have finer work, and can afford more tiles.
+fn Patch.tile_size(self) -> Int { min(20 + (@right + @top) / 200, 400) }
+
+pub fn Patch.tile_count(self) -> Int { (@right / @tile_size() + 1) * (@top / @tile_size() + 1) }
 
 // Numbers the tiles of the right half, row by row.
 pub fn Patch.tile_at(self, x: Int, y: Int) -> Int {
-  y / tile_size * (@right / tile_size + 1) + x / tile_size
+  size = @tile_size()
+  y / size * (@right / size + 1) + x / size
 }
 
 // Visits each tile of the right half that the gap's ball may reach.
 pub fn Patch.each_tile_near(self, gap: Gap, visit: fn(Int)) {
-  radius = gap.width * steps_per_mm / 2
+  (radius, tile_size) = (gap.width * steps_per_mm / 2, @tile_size())
   (left, right) = (max(gap.x - radius, 0), min(gap.x + radius, @right))
   for row in max(gap.y - radius, 0) / tile_size..=min(gap.y + radius, @top) / tile_size {
     for tile in @tile_at(left, row * tile_size)..=@tile_at(right, row * tile_size) { visit(tile) }
@@ -105,15 +107,15 @@ pub fn Patch.each_tile_near(self, gap: Gap, visit: fn(Int)) {
 data Tile { centre: Point, clearance: F64, arcs: List<Arc> }
 
 pub type Survey { pub readonly frame: Frame, bar: Bar, tiles: List<Tile> }
-  claim @tiles.size
-    == (right_half(@frame).right / tile_size + 1) * (right_half(@frame).top / tile_size + 1)
+  claim @tiles.size == right_half(@frame).tile_count()
 
 pub fn Survey.of(gate: Gate) -> Survey {
   claim result.frame == gate.frame
 
   half = right_half(gate.frame)
-  (columns, rows) = (half.right / tile_size + 1, half.top / tile_size + 1)
-  tiles = List.filled_by(columns * rows, i => {
+  tile_size = half.tile_size()
+  columns = half.right / tile_size + 1
+  tiles = List.filled_by(half.tile_count(), i => {
     (x, y) = (i % columns * tile_size, i / columns * tile_size)
     centre = point_at(x + tile_size / 2, y + tile_size / 2)
     Tile { centre, clearance: gate.frame.clearance(centre), arcs: [] }
@@ -127,6 +129,7 @@ pub fn Survey.of(gate: Gate) -> Survey {
 // Narrows the gaps around a scroll of the right half. Its twin is never nearer to a place there.
 pub fn Survey.add(edit self, scroll: Scroll) {
   half_bar = @bar / 2.0
+  tile_diagonal = 1.42 * F64(right_half(@frame).tile_size()) / F64(steps_per_mm)
   for edit tile in @tiles {
     centre = tile.centre
     if not scroll.is_near(centre, max(tile.clearance, 0.0) + half_bar + tile_diagonal) { continue }
