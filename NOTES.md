@@ -27,6 +27,6 @@ None.
 - A collar only goes where two bars run side by side. A placement is refused if a collar would clash with another collar, with a third bar, or with the tip of a curl that it holds, as can happen on an S of under 17 bars. Nor may a collar's middle be within 1.6 bars of the end of a bar that it holds.
 - A scroll is only added if it narrows a gap that's over the limit. So a frame with no such gap stays empty, and a form may go unused.
 - The search works to the same measure as the marks, and only stops drafting early if no gap over the limit is left.
-- An opening that one mark covers gets one mark. The list counts marks, and a long opening may have several. The marks mirror each other. Their diameters, and the list's widest gap, are rounded up to whole millimetres.
+- An opening that one mark covers gets one mark. Where the widest ball passes at several places, the mark goes on the centre line if it can, and as near the opening's middle as it can. That middle is only found roughly, so an opening that a perfectly placed mark would barely cover may get a second. The list counts marks, and a long opening may have several. The marks mirror each other. Their diameters, and the list's widest gap, are rounded up to whole millimetres, unless they're within 0.01 mm of the one below.
 - The order of the forms doesn't matter, and nor does naming one twice. An S scroll may be laid either face up.
 - The frame is drawn 2.5 bars thick, outside the given sizes, and the sharp corners of a frame that's all arch are drawn blunt. That affects no measurement.

@@ -11,11 +11,11 @@ Frame 900 x 1400 mm, arch 250 mm, bar 6 mm
 Scroll  Count  Each (mm)  Total (mm)
 C300       12       1009       12108
 S360       10        934        9340
-C180        8        597        4776
-C110       16        357        5712
-All        46                  31936
+C180        4        597        2388
+C110       34        357       12138
+All        60                  35974
 
-Collars: 125 (28 to the frame, 97 between scrolls)
+Collars: 167 (36 to the frame, 131 between scrolls)
 Gaps over 100 mm: none
 ```
 
@@ -26,13 +26,15 @@ All lengths are in millimetres. A bar's length is measured along its middle and 
 | `C300`, `S360`, … | Each form: its shape, and the scroll's overall length, which has to be at least 15 times the bar |
 | `--width`, `--height` | The inside of the frame |
 | `--arch` | How much of the height is a round arch, up to half the width (0 by default) |
-| `--gap` | The widest ball that may pass through, as sampled every 5 mm (100) |
+| `--gap` | The widest ball that may pass through, anywhere in the gate (100) |
 | `--bar` | The bar's thickness, seen from the front (6) |
 | `--seed` | Another design from the same forms (1) |
 | `--drafts` | How many designs to try while gaps remain (4) |
 | `-o` | Where to save the drawing |
 
-Gaps that it couldn't close are drawn as red circles, with their diameters. A form about as long as the gap limit usually closes them all. Between the samples, a ball up to 7.1 mm over the limit may pass with no mark, so if a safety rule sets the limit, give a `--gap` that's 8 mm less.
+Gaps that it couldn't close are drawn as red circles, with their diameters. A form about as long as the gap limit usually closes them all. The measure may be out by 0.1 mm at most, so if the list says none, no ball more than 0.1 mm over the limit passes anywhere.
+
+If no draft closes every gap, it keeps the one whose widest gap is least, then the one with the fewest marks, and then the earliest. An empty draft gives way to any that has scrolls.
 
 A garden gate takes about a second for each draft, and a 10 m square of 3,000 scrolls about a minute and a half.
 
@@ -53,7 +55,7 @@ These proofs take the measurements on trust. The floating-point geometry, such a
 - A design has the frame and the bar that were ordered, and each scroll is named for one of the smith's forms. That it's bent to that shape and size is only tested.
 - The list has one row for each form and length, which counts just the scrolls that have them, and no scroll is left out. Measuring a scroll's length, and printing the rows and totals, are only tested.
 - One collar shape is made for each of the gate's collars. Writing the shapes into the SVG is only tested.
-- The right half is sampled every 5 mm, with no place skipped. Every sample over the limit, and its mirror image, is inside a mark that's at least as wide, and every mark is on such a sample or its image. Measuring the samples is only tested, and so is that the left half's gaps are the same as the right's.
-- The search goes on until a draft has no gap over the limit or the drafts run out, and keeps one whose widest gap is least. It only keeps an empty draft if all of them were empty. Measuring that gap, and keeping the first in any other tie, are only tested.
+- No part of the frame is skipped in looking for gaps. Every ball over the limit that's centred on a 0.05 mm grid, and its mirror image, is inside a mark that's at least as wide, with room for the centres between the grid's points. Every mark is a gap that was measured as over the limit, or the image of one, and the marks mirror each other. This takes on trust that a ball gains no more room than the distance that it moves, which lets one measurement clear a whole patch. That's only tested, as are measuring a gap to within 0.1 mm, that the left half's gaps are the same as the right's, and that an opening gets one mark if one covers it.
+- The search goes on just until a draft has no gap over the limit or the drafts run out. No draft that it tried is better, by the order above, than the one that it keeps, and that one is better than all before it. It only keeps an empty draft if all of them were empty. On the same trust, the gap that drafts are compared by is their widest mark. Printing that in the list is only tested.
 
-**Only tested:** the drawing, the list's text, the options, and how well the search fills a frame. src/inspection.tests reads saved drawings back, and measures them with none of the program's geometry. It looks at the view and the frame, at each scroll's thickness, shape and size, at overlaps and symmetry, at whether each collar goes round its bars, at the gaps and their marks, and at every line of the list.
+**Only tested:** the drawing, the list's text, the options, and how well the search fills a frame. src/inspection.tests reads saved drawings back, and measures them with none of the program's geometry. It looks at the view and the frame, at each scroll's thickness, shape and size, at overlaps and symmetry, at whether each collar goes round its bars, and at every line of the list. It also rolls a ball over the whole gate, to check the gaps and their marks to within 0.1 mm.
