@@ -10,7 +10,7 @@ test "$(awk '/^All/ { print $2 }' list)" = "$(grep -c "class='scroll'" gate.svg)
 test "$(grep -c "class='scroll'" gate.svg)" -ge 100
 test "$(grep -c "class='gap'" gate.svg)" -le 10
 
-# The largest frame, where nearly every sample is over the limit and too small for a scroll.
+# The largest frame, where nearly every gap is over the limit and too small for a scroll.
 "$PROGRAM" --width 10000 --height 10000 --gap 1 --drafts 1 -o gate.svg C2000 > list
 test "$(awk '/^Gaps/ { print $5 }' list)" = "$(grep -c "class='gap'" gate.svg)"
 
