@@ -4,27 +4,30 @@
 None.
 
 ## Rules that must always hold
-1. Scrolls may touch, but never overlap each other or the frame.
+1. Scrolls may touch, but never overlap each other, the frame, a rail or an upright.
 2. Every scroll has at least two separate fastenings, each at a place where the iron really touches.
-3. Every scroll connects to the frame through its fastenings.
+3. Every scroll connects to the frame through its fastenings. A collar to a rail or an upright is a link to the frame.
 4. Scrolls come in mirrored pairs, and only off the smith's own forms.
-5. The list matches the drawing: as many collars, and a bar of the right length for each scroll.
+5. The list matches the drawing: as many collars of each kind, the same gaps, and a bar of the right length for each scroll, rail and upright.
 6. Every gap over the limit is marked, and every mark is a real gap over the limit. Wherever such a ball passes, in either half or on the centre line, its centre is inside a mark that's at least as wide. The measure may be out by 0.1 mm at most.
-7. Every collar goes round the two bars that it holds, which run right through it, and has room in the finished gate.
-8. The drawing shows the whole gate, with the scrolls at their true thickness.
+7. Every collar goes round the bars that it holds, which run right through it, and has room in the finished gate, on both sides of any rail or upright. It holds two bars, or three where twins meet a middle upright.
+8. The drawing shows the whole gate, with the scrolls, rails and uprights at their true thickness, and none of them poking out beyond the frame.
 9. If the list says none, no ball more than 0.1 mm over the limit passes anywhere in the gate.
 10. No draft that was tried is better than the one that's kept. A draft with scrolls is better than an empty one. Then the better is the one whose widest gap, as listed, is less, then the one with fewer marks, and then the earlier.
 
 ## Other rules
 - A gap is the diameter of the ball that passes through the gate, and collars don't count toward closing it. A ball of exactly the limit isn't over it.
-- Two fastenings are separate when they're at least a third of the scroll's size apart.
-- A collar between twins is a fastening of each, but no link to the frame.
+- Two fastenings are separate when they're at least a third of the scroll's size apart, measured where they touch that scroll.
+- A collar between twins is a fastening of each, but no link to the frame, unless it goes round a middle upright too. Then it's listed among those to rails and uprights.
 - There's one C curve and one S curve, scaled to each size.
 - Lengths are whole millimetres up to 10 m, and the bar is from 1 to 100 mm thick.
 - `-o` is for a file, and not a pipe.
 - A scroll never crosses the centre line, so a hole there can be too small for a pair even though one scroll would fit.
 - The search leaves about 0.05 mm between touching bars (0.1 mm between twins), so that rounding can't make the drawing overlap. Bars more than 0.2 mm apart are never fastened.
 - A collar only goes where two bars run side by side. A placement is refused if a collar would clash with another collar, with a third bar, or with the tip of a curl that it holds, as can happen on an S of under 17 bars. Nor may a collar's middle be within 1.6 bars of the end of a bar that it holds.
+- A collar keeps a quarter of a bar to spare beyond each lip. So one round a rail or an upright needs 0.6 bars clear behind it, and always 1.6 bars from where the scroll touches. Every touch takes a collar, so no scroll rests on a rail or an upright that has less room than that behind it.
+- Uprights on opposite sides of a rail don't touch, even at the same X. An end sits wholly on its rail even if its corner just meets the arch. `--upright X` and `--upright X:0-HEIGHT` are the same upright, and a negative X is refused.
+- A rail is listed as one whole piece, even where an upright passes through it.
 - A scroll is only added if it narrows a gap that's over the limit. So a frame with no such gap stays empty, and a form may go unused.
 - The search works to the same measure as the marks, and only stops drafting early if no gap over the limit is left.
 - An opening that one mark covers gets one mark. Where the widest ball passes at several places, the mark goes on the centre line if it can, and as near the opening's middle as it can. That middle is only found roughly, so an opening that a perfectly placed mark would barely cover may get a second. The list counts marks, and a long opening may have several. The marks mirror each other. Their diameters, and the list's widest gap, are rounded up to whole millimetres, unless they're within 0.01 mm of the one below.
