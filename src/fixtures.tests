@@ -1,9 +1,11 @@
 // A small gate that's laid out by hand: C scrolls that each span half of the frame.
 import math { pi }
 import ./arcs { point }
-import ./frames { Frame }
+import ./frames { Frame, Upright }
 import ./gates { Fastening, Gate, Pair }
 import ./scrolls { Form }
+
+pub fn upright(x: Int, low: Int, high: Int) -> Upright { Upright { x, low, high } }
 
 pub fn empty_gate() -> Gate { Gate.new(Frame { width: 600, height: 800 }, 6.0) }
 

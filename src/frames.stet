@@ -1,10 +1,29 @@
 // The inside of the gate's frame. The origin is the middle of its bottom edge.
 import ./arcs { Approach, Arc, Edge, Point, distance, point }
+import ./members { Member, Thickness }
 import ./scrolls { Length }
 
+// A distance from the centre line or from the bottom.
+pub type Position = Int where 0 <= it <= 10_000
+
+// A pair of uprights, or a single one if x is 0. `low` is 0 or a rail's height, and `high` is a
+// rail's or the frame's.
+pub data Upright { x: Position, low: Position, high: Position }
+
 // The top `rise` of the height is a circular arch. With no rise, the frame is a rectangle.
-pub data Frame { width: Length, height: Length, rise: Int = 0 }
-  where 0 <= rise <= height, rise <= width / 2
+pub data Frame {
+  width: Length,
+  height: Length,
+  rise: Int = 0,
+  rails: List<Position> = [],
+  rail_size: Thickness = 20,
+  uprights: List<Upright> = [],
+  upright_size: Thickness = 12,
+}
+  where 0 <= rise <= height,
+    rise <= width / 2,
+    every i in 1..rails.size { rails[i - 1] <= rails[i] },
+    every i in 1..uprights.size { uprights[i - 1].x <= uprights[i].x }
 
 pub data Arch { centre: Point, radius: F64 }
 
@@ -26,7 +45,8 @@ fn Frame.edges(self) -> [Edge; 4] {
   ]
 }
 
-// Returns the distance from a point to the frame, or a negative number if it's outside.
+// Returns the distance from a point to the frame, or a negative number if it's outside. Rails and
+// uprights don't count.
 pub fn Frame.clearance(self, p: Point) -> F64 {
   var least = F64.infinity()
   for edge in @edges() { least = min(least, edge.clearance(p)) }
@@ -56,4 +76,56 @@ pub fn Frame.contains(self, arc: Arc, margin: F64) -> Bool {
   var least = min(@clearance(arc.start()), @clearance(arc.end()))
   @each_approach(arc, approach => { least = min(least, approach.distance) })
   least >= margin
+}
+
+pub type Side = inside | on_edge | outside
+
+// Says which side of the frame's sides and top a point is on. The point is in half millimetres,
+// as every face of a member can be, so that no rounding can tip the answer.
+pub fn Frame.side_of(self, x: Int, y: Int) -> Side {
+  depth = 2 * @height - y
+  spare = if 0 <= depth < 2 * @rise {
+    depth * (@width * @width + 4 * @rise * @rise) - 2 * @rise * (x * x + depth * depth)
+  } else {
+    min(@width - x.abs(), depth)
+  }
+
+  if spare > 0 { :inside } else if spare == 0 { :on_edge } else { :outside }
+}
+
+// Returns the heights of an upright's ends in half millimetres, before any arch cuts it.
+pub fn Frame.ends_of(self, upright: Upright) -> (Int, Int) {
+  (
+    if upright.low == 0 { 0 } else { 2 * upright.low + @rail_size },
+    if upright.high == @height { 2 * @height } else { 2 * upright.high - @rail_size },
+  )
+}
+
+pub fn Frame.rail_member(self, y: Position) -> Member {
+  (side, half) = (@half_width(), F64(@rail_size) / 2.0)
+  Member { kind: :rail, left: -side, right: side, bottom: F64(y) - half, top: F64(y) + half }
+}
+
+// Of a pair of uprights, this returns the right one.
+pub fn Frame.upright_member(self, upright: Upright) -> Member {
+  (x, half) = (F64(upright.x), F64(@upright_size) / 2.0)
+  (bottom, top) = @ends_of(upright)
+  Member {
+    kind: :upright,
+    left: x - half,
+    right: x + half,
+    bottom: F64(bottom) / 2.0,
+    top: F64(top) / 2.0,
+  }
+}
+
+// Returns the rails, and the uprights of both halves.
+pub fn Frame.members(self) -> List<Member> {
+  var all = @rails.map(y => @rail_member(y))
+  for upright in @uprights {
+    all.push(@upright_member(upright))
+    if upright.x > 0 { all.push(@upright_member(upright).mirrored()) }
+  }
+
+  all
 }

@@ -1,4 +1,5 @@
 import random
+import ./fixtures { upright }
 
 test "clearance is the distance to the nearest side" {
   frame = Frame { width: 600, height: 1000 }
@@ -34,4 +35,33 @@ test "an arc is inside just if all of its dots are" {
     if least > 0.01 { expect frame.contains(arc, least - 0.01) }
     expect not frame.contains(arc, max(least + 0.01, 0.0))
   }
+}
+
+test "the exact side of a point agrees with its clearance" {
+  frame = Frame { width: 100, height: 50, rise: each(0, 1, 20, 50) }
+  for x in -110..=110 {
+    for y in 1..=110 {
+      clearance = frame.clearance(point(F64(x), F64(y)) / 2.0)
+      side: Side = if clearance > 1e-9 {
+        :inside
+      } else if clearance < -1e-9 {
+        :outside
+      } else {
+        :on_edge
+      }
+
+      expect frame.side_of(x, y) == side
+    }
+  }
+}
+
+test "uprights come in pairs but for a middle one, and stop at the near faces of their rails" {
+  uprights: List<Upright> = [upright(0, 410, 520), upright(56, 0, 410)]
+  frame = Frame { width: 324, height: 520, rails: [410], rail_size: 19, uprights }
+  expect frame.members() == [
+    Member { kind: :rail, left: -162.0, right: 162.0, bottom: 400.5, top: 419.5 },
+    Member { kind: :upright, left: -6.0, right: 6.0, bottom: 419.5, top: 520.0 },
+    Member { kind: :upright, left: 50.0, right: 62.0, bottom: 0.0, top: 400.5 },
+    Member { kind: :upright, left: -62.0, right: -50.0, bottom: 0.0, top: 400.5 },
+  ]
 }

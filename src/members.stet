@@ -1,0 +1,19 @@
+// The iron of a rail or an upright, which are the gate's members.
+import ./arcs { Point, point }
+
+// The thickness of a member, as seen from the front of the gate.
+pub type Thickness = Int where 1 <= it <= 100
+
+pub type Kind = rail | upright
+
+// A member is the part of this rectangle that's inside the frame. The rest does no harm to a
+// measurement, since the frame is nearer than it to any place in the gate.
+pub data Member { kind: Kind, left: F64, right: F64, bottom: F64, top: F64 }
+
+pub fn Member.mirrored(self) -> Member { Member { ..self, left: -@right, right: -@left } }
+
+// Returns the distance from a point to the member's edge, which is negative inside the iron.
+pub fn Member.clearance(self, p: Point) -> F64 {
+  beyond = point(max(@left - p.x, p.x - @right), max(@bottom - p.y, p.y - @top))
+  if beyond.x > 0.0 and beyond.y > 0.0 { beyond.length() } else { max(beyond.x, beyond.y) }
+}
