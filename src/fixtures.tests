@@ -1,8 +1,10 @@
 // A small gate that's laid out by hand: C scrolls that each span half of the frame.
 import math { pi }
+import random
 import ./arcs { point }
 import ./frames { Frame, Upright }
 import ./gates { Fastening, Gate, Pair }
+import ./layouts
 import ./scrolls { Form }
 
 pub fn upright(x: Int, low: Int, high: Int) -> Upright { Upright { x, low, high } }
@@ -39,3 +41,28 @@ pub fn gate_of(pairs: [Pair]) -> Gate {
 }
 
 pub fn two_pair_gate() -> Gate { gate_of([level_pair(400.0), backing_pair(0.1)]) }
+
+// Tries so many rails and uprights at random places, and keeps those that can be built.
+pub fn divided(take frame: Frame, tries: Int, edit rng: random.Rng) -> Frame {
+  frame.rail_size = rng.between(1, [8, 30, 100][rng.below(3)])
+  frame.upright_size = rng.between(1, [8, 30, 100][rng.below(3)])
+  for _ in 0..tries {
+    next = Frame { ..frame, rails: (frame.rails + [rng.below(frame.height)]).sorted() }
+    if layouts.fault_in(next) is none { frame = next }
+  }
+
+  levels = [0] + frame.rails + [frame.height]
+  for _ in 0..tries {
+    (x, low) =
+      (if rng.chance(0.4) { 0 } else { rng.below(frame.width / 2) }, rng.below(levels.size - 1))
+    added = upright(x, levels[low], levels[rng.between(low + 1, levels.size - 1)])
+    next = Frame {
+      ..frame,
+      uprights: (frame.uprights + [added]).sorted_by(one => (one.x, one.low)),
+    }
+
+    if layouts.fault_in(next) is none { frame = next }
+  }
+
+  frame
+}

@@ -78,6 +78,8 @@ pub fn Frame.contains(self, arc: Arc, margin: F64) -> Bool {
   least >= margin
 }
 
+pub fn Frame.has_members(self) -> Bool { not (@rails.is_empty() and @uprights.is_empty()) }
+
 pub type Side = inside | on_edge | outside
 
 // Says which side of the frame's sides and top a point is on. The point is in half millimetres,

@@ -100,3 +100,9 @@ test "in a real design too, an opening gets one mark if one could cover it with 
 
   expect coverable >= 10
 }
+
+test "no ball passes through a rail or an upright, however thin" {
+  uprights = [fixtures.upright(0, 0, 101)]
+  frame = Frame { width: 201, height: 302, rails: [101], rail_size: 1, uprights, upright_size: 1 }
+  expect marks_for(Gate.new(frame, 6.0), 99).map(mark => mark.width) == [201, 100, 100]
+}

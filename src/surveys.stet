@@ -2,6 +2,7 @@
 import ./arcs { Arc, Point, point }
 import ./frames { Frame }
 import ./gates { Gate }
+import ./panels { Panel }
 import ./scrolls { Bar, Scroll }
 
 // Places are whole steps from the origin. Any ball's centre is within 0.036 mm of a place, where a
@@ -142,10 +143,14 @@ pub fn Survey.add(edit self, scroll: Scroll) {
   }
 }
 
-// Returns the distance from a place in the right half to the frame or the nearest scroll.
+// Returns the distance from a place in the right half to the nearest iron.
 fn Survey.clearance(self, x: Int, y: Int) -> F64 {
   p = point_at(x, y)
   var least = @frame.clearance(p)
+  if @frame.has_members() {
+    Panel.at(@frame, p).each_member(member => { least = min(least, member.clearance(p)) })
+  }
+
   for arc in @tiles[right_half(@frame).tile_at(x, y)].arcs {
     least = min(least, arc.distance_to(p) - @bar / 2.0)
   }
@@ -169,9 +174,15 @@ pub fn Survey.nearest(self, p: Point) -> Gap? {
 // that moves from the patch's middle gains no more clearance than the distance that it moves.
 pub fn Survey.bound(self, patch: Patch) -> Int {
   (x, y) = patch.middle()
-  moved = ball_width(@clearance(x, y) + patch.reach())
+  clearance = @clearance(x, y)
+  moved = ball_width(clearance + patch.reach())
 
-  // Without this, a long frame's middle would have to be measured at every step.
+  // Without these, the middle of a long panel or frame would have to be measured at every step. A
+  // patch with no iron in it is all in one panel.
+  if @frame.has_members() and clearance > patch.reach() {
+    return min(moved, ball_width(Panel.at(@frame, point_at(x, y)).breadth(@frame) / 2.0))
+  }
+
   min(moved, min(@frame.width, @frame.height))
 }
 

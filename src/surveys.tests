@@ -1,5 +1,5 @@
 import random
-import ./fixtures { empty_gate, two_pair_gate }
+import ./fixtures { divided, empty_gate, two_pair_gate }
 import ./scrolls { Form, Shape }
 
 test "a width is rounded up, unless it's a whole millimetre" {
@@ -16,9 +16,10 @@ test "a collar doesn't close a gap, but a scroll does" {
 }
 
 // Scatters scrolls over the right half of a frame. The survey doesn't mind if they cross.
-fn scattered(edit rng: random.Rng) -> (Survey, List<Scroll>) {
+fn scattered(members: Int, edit rng: random.Rng) -> (Survey, List<Scroll>) {
   (width, height) = (rng.between(100, 900), rng.between(100, 900))
-  frame = Frame { width, height, rise: rng.below(2) * rng.below(min(height, width / 2)) }
+  var frame = Frame { width, height, rise: rng.below(2) * rng.below(min(height, width / 2)) }
+  if members > 0 { frame = divided(frame, members, edit rng) }
   bar = F64(rng.between(1, 12))
   var survey = Survey.of(Gate.new(frame, bar)), all = List<Scroll>()
   for _ in 0..rng.below(12) {
@@ -31,13 +32,15 @@ fn scattered(edit rng: random.Rng) -> (Survey, List<Scroll>) {
   (survey, all)
 }
 
-test "the tiles give the same gap as measuring against every scroll" {
+test "the tiles give the same gap as measuring against every scroll and member" {
   var rng = random.new(each(0..40))
-  (survey, all) = scattered(edit rng)
+  (survey, all) = scattered(each(0, 2, 6), edit rng)
+  members = survey.frame.members()
   half = right_half(survey.frame)
   for _ in 0..5000 {
     (x, y) = (rng.below(half.right + 1), rng.below(half.top + 1))
     var clearance = survey.frame.clearance(point_at(x, y))
+    for member in members { clearance = min(clearance, member.clearance(point_at(x, y))) }
     for scroll in all {
       clearance = min(clearance, scroll.distance_to(point_at(x, y)) - survey.bar / 2.0)
     }
@@ -48,7 +51,7 @@ test "the tiles give the same gap as measuring against every scroll" {
 
 test "no gap in a patch is over its bound" {
   var rng = random.new(each(0..40))
-  (survey, _) = scattered(edit rng)
+  (survey, _) = scattered(each(0, 2, 6), edit rng)
   half = right_half(survey.frame)
   for _ in 0..2000 {
     size = 1 << rng.below(14)
@@ -62,4 +65,11 @@ test "no gap in a patch is over its bound" {
 
     if size == 1 { expect bound == survey.gap_at(left, bottom).width }
   }
+}
+
+test "a patch in the middle of a long panel is bounded by the panel's breadth" {
+  uprights = [fixtures.upright(56, 0, 900)]
+  survey = Survey.of(Gate.new(Frame { width: 324, height: 1010, rails: [900], uprights }, 6.0))
+  (x, y) = each((0, 9000), (2240, 9000), (1000, 19_200))
+  expect survey.bound(Patch { left: x, right: x + 200, bottom: y, top: y + 100 }) == 100
 }
