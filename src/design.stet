@@ -82,9 +82,10 @@ fn closed_by(scroll: Scroll, survey: Survey, opening: Gap, order: Order) -> F64 
 
 // How much a fastening does to stiffen the gate.
 table firmness(support: Support) -> F64 {
-  :frame   => 1.8
-  :pair(_) => 1.0
-  :twin    => 0.9
+  :frame     => 1.8
+  :member(_) => 1.8
+  :pair(_)   => 1.0
+  :twin      => 0.9
 }
 
 data Candidate { pair: Pair, merit: F64 }

@@ -9,7 +9,9 @@ import ./scrolls { Form }
 
 pub fn upright(x: Int, low: Int, high: Int) -> Upright { Upright { x, low, high } }
 
-pub fn empty_gate() -> Gate { Gate.new(Frame { width: 600, height: 800 }, 6.0) }
+const plain_frame = Frame { width: 600, height: 800 }
+
+pub fn empty_gate() -> Gate { Gate.new(plain_frame, 6.0) }
 
 // Returns a level C scroll at a height, fastened to its twin and to the side of the frame. It's
 // bent for a slightly thicker bar, which leaves a hair of play at each end.
@@ -34,8 +36,25 @@ pub fn backing_pair(play: F64) -> Pair {
   pair
 }
 
-pub fn gate_of(pairs: [Pair]) -> Gate {
-  var gate = empty_gate()
+// Returns a frame with an upright, and a level pair that's fastened to that and to the side.
+pub fn beside_upright(x: Int, size: Int) -> (Frame, Pair) {
+  frame = Frame {
+    width: 600 + 2 * x + size,
+    height: 800,
+    uprights: [upright(x, 0, 800)],
+    upright_size: size,
+  }
+
+  member = frame.members()[0]
+  var pair = level_pair(400.0)
+  pair.right.move(0.0, point(member.right, 0.0))
+  for edit fastening in pair.fastenings { fastening.at.x += member.right }
+  pair.fastenings[0].support = :member(member)
+  (frame, pair)
+}
+
+pub fn gate_of(pairs: [Pair], frame: Frame = plain_frame) -> Gate {
+  var gate = Gate.new(frame, 6.0)
   for pair in pairs { expect gate.add(pair) is none }
   gate
 }

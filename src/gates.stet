@@ -1,23 +1,32 @@
 // A gate, and the rules that it keeps. The search only proposes pairs, and `Gate.add` decides.
-import ./arcs { Point, centre_line, distance, mirror }
+import ./arcs { Edge, Point, centre_line, distance, mirror }
 import ./frames { Frame }
+import ./members { Member }
 import ./scrolls { Bar, Form, Scroll }
 
 // A collar's middle is this close to the face of each bar that it holds, in millimetres.
 pub const touch_tolerance = 0.1
 
 // What a scroll is fastened to. Its twin is its own mirror image.
-pub type Support = frame | twin | pair(Size)
+pub type Support = frame | member(Member) | twin | pair(Size)
 
 // `at` is where the iron touches, and `across` is the unit vector from the support to the scroll.
 pub data Fastening { at: Point, across: Point, support: Support }
 
+// Whether both twins are fastened here, by one collar.
+fn Fastening.is_shared(self) -> Bool {
+  @support is :twin or @support is :member(member) and member.is_middle_upright()
+}
+
 // A pair is given by its right scroll and that one's fastenings. The left is their mirror image.
 pub data Pair { right: Scroll, fastenings: List<Fastening> }
 
-// A fastening in the whole gate. It holds one of the gate's scrolls to another, or to the frame if
-// there's no other. `across` leads from the other to the scroll.
-pub data Collar { at: Point, across: Point, scroll: Int, other: Int? }
+// A fastening in the whole gate. It holds one of the gate's scrolls to another scroll or to a
+// member, or to the frame if it has neither. It has both where twins meet a middle upright. `at` is
+// where the scroll touches, and `across` leads from there to the scroll.
+pub data Collar { at: Point, across: Point, scroll: Int, other: Int?, member: Member? = none }
+
+pub fn Collar.is_on_frame(self) -> Bool { @other is none and @member is none }
 
 pub type Refusal =
   | out_of_bounds
@@ -46,19 +55,20 @@ pub type Gate {
   claim every collar in @collars {
     collar.is_between_twins() or any image in @collars { is_mirror_image(collar, image) }
   }
-  // No scroll overlaps the frame, the centre line or another scroll.
+  // No scroll overlaps the frame, a rail, an upright, the centre line or another scroll.
   claim every scroll in @scrolls { is_inside(scroll, @frame, @bar) }
-  claim every pair in @pairs { is_right_of_centre(pair.right, @bar) }
+  claim every scroll in @scrolls { is_clear_of_members(scroll, @frame, @bar) }
+  claim every pair in @pairs { is_beyond(pair.right, centre_line, @bar) }
   claim every i, scroll in @scrolls {
     every j in 0..i { not scroll.overlaps(@scrolls[j], @bar) }
   }
   // The iron touches at every collar, and each scroll has two collars that are well apart.
   claim every collar in @collars { collar.touches(@frame, @bar, @scrolls) }
   claim every i, scroll in @scrolls { hangs_on_two(i, scroll.form, @collars) }
-  // Each scroll hangs on the frame, or on a scroll that was there before it.
+  // Each scroll hangs on the frame, on a member, or on a scroll that was there before it.
   claim every i in 0..@scrolls.size { @collars.any(collar => collar.anchors(i)) }
   // Each collar is clear of the other collars, of the iron that it doesn't hold, and of the tips of
-  // the scrolls that it does.
+  // the scrolls that it does. That's so on both sides of any member that it goes round.
   claim every i, collar in @collars {
     every j in 0..i { not collars_clash(collar, @collars[j], @bar) }
   }
@@ -72,10 +82,14 @@ fn is_inside(scroll: Scroll, frame: Frame, bar: Bar) -> Bool {
   scroll.arcs.all(arc => frame.contains(arc, bar / 2.0))
 }
 
-fn is_right_of_centre(scroll: Scroll, bar: Bar) -> Bool {
-  scroll.arcs.all(
-    arc => centre_line.clearance(arc.farthest_along(-centre_line.inward)) >= bar / 2.0
-  )
+// Whether all of the scroll's iron is on the edge's open side.
+fn is_beyond(scroll: Scroll, edge: Edge, bar: Bar) -> Bool {
+  scroll.arcs.all(arc => edge.clearance(arc.farthest_along(-edge.inward)) >= bar / 2.0)
+}
+
+// No member has a free end that a scroll could curl round.
+fn is_clear_of_members(scroll: Scroll, frame: Frame, bar: Bar) -> Bool {
+  frame.members().all(member => member.edges().any(edge => is_beyond(scroll, edge, bar)))
 }
 
 fn is_on_face(at: Point, scroll: Scroll, bar: Bar) -> Bool {
@@ -86,28 +100,54 @@ fn Collar.holds(self, index: Int) -> Bool { @scroll == index or @other == index 
 
 fn Collar.is_between_twins(self) -> Bool { @other is some(other) and other / 2 == @scroll / 2 }
 
+// Returns the collar as it meets the scroll at `index`. Twins touch a middle upright on opposite
+// faces, and all other bars touch each other.
+fn Collar.meeting(self, index: Int) -> Collar {
+  if @member is none or @scroll == index { return self }
+  Collar { ..self, at: mirror(@at), across: mirror(@across) }
+}
+
 spec fn is_mirror_image(a: Collar, b: Collar) -> Bool {
   identical(b.at, mirror(a.at)) and identical(b.across, mirror(a.across))
 }
 
 fn Collar.touches(self, frame: Frame, bar: Bar, scrolls: [Scroll]) -> Bool {
-  if @is_between_twins() and @at.x != 0.0 { return false }
-  0 <= @scroll < scrolls.size and is_on_face(@at, scrolls[@scroll], bar) and match @other {
-    none => frame.clearance(@at).abs() <= touch_tolerance
-    some(other) =>
-      other != @scroll and 0 <= other < scrolls.size and is_on_face(@at, scrolls[other], bar)
+  if not @touches_scroll(@scroll, bar, scrolls) { return false }
+  if @other is some(other) and (other == @scroll or not @touches_scroll(other, bar, scrolls)) {
+    return false
   }
+
+  match @member {
+    some(member) => is_on_member(@at, @across, member, frame)
+    none if @other is none => frame.clearance(@at).abs() <= touch_tolerance
+    none => not @is_between_twins() or @at.x == 0.0
+  }
+}
+
+fn Collar.touches_scroll(self, index: Int, bar: Bar, scrolls: [Scroll]) -> Bool {
+  0 <= index < scrolls.size and is_on_face(@meeting(index).at, scrolls[index], bar)
+}
+
+fn is_on_member(at: Point, across: Point, member: Member, frame: Frame) -> Bool {
+  frame.members().has(member)
+    and member.clearance(at).abs() <= touch_tolerance
+    and across == member.face_toward(at).inward
 }
 
 // Two collars that are closer than this act as one hinge.
 pub fn least_separation(form: Form) -> F64 { F64(form.size) / 3.0 }
+
+// Returns how far apart two collars meet the scroll at `index`.
+fn span_on(index: Int, a: Collar, b: Collar) -> F64 {
+  distance(a.meeting(index).at, b.meeting(index).at)
+}
 
 fn has_separate_collars(index: Int, form: Form, collars: [Collar]) -> Bool {
   claim result == hangs_on_two(index, form, collars)
 
   for i, a in collars {
     if not a.holds(index) { continue }
-    if collars[..i].any(b => b.holds(index) and distance(a.at, b.at) >= least_separation(form)) {
+    if collars[..i].any(b => b.holds(index) and span_on(index, a, b) >= least_separation(form)) {
       return true
     }
   }
@@ -118,13 +158,14 @@ fn has_separate_collars(index: Int, form: Form, collars: [Collar]) -> Bool {
 spec fn hangs_on_two(index: Int, form: Form, collars: [Collar]) -> Bool {
   any i, a in collars {
     any j, b in collars {
-      j < i and a.holds(index) and b.holds(index) and distance(a.at, b.at) >= F64(form.size) / 3.0
+      j < i and a.holds(index) and b.holds(index) and span_on(index, a, b) >= F64(form.size) / 3.0
     }
   }
 }
 
-// Whether this fastens the scroll at `index` to the frame or to a scroll of an earlier pair.
+// Whether this fastens the scroll at `index` to the frame, a member or a scroll of an earlier pair.
 fn Collar.anchors(self, index: Int) -> Bool {
+  if @member is not none { return @holds(index) }
   @scroll == index and match @other {
     none => true
     some(other) => other / 2 < index / 2
@@ -158,33 +199,50 @@ fn catches_tip(scroll: Scroll, collar: Collar, bar: Bar) -> Bool {
 // A collar between two scrolls fits in a circle of this radius.
 pub fn collar_radius(bar: Bar) -> F64 { 1.6 * bar }
 
+// Tests the centre of each circle that the collar needs. One round a member has a second circle for
+// its far end. What's between them lies on the member, where nothing can get without meeting one.
+fn Collar.any_centre(self, bar: Bar, test: fn(Point) -> Bool) -> Bool {
+  if test(@at) { return true }
+  member = @member else return false
+  behind = member.thickness() + if @other is none { 0.0 } else { bar }
+  behind > bar and test(@at - @across * (behind - bar))
+}
+
 fn is_in_way(scroll: Scroll, collar: Collar, bar: Bar) -> Bool {
   range = collar_radius(bar) + bar / 2.0
-  scroll.is_near(collar.at, range) and scroll.distance_to(collar.at) < range
+  collar.any_centre(bar, p => scroll.is_near(p, range) and scroll.distance_to(p) < range)
 }
 
 fn collars_clash(a: Collar, b: Collar, bar: Bar) -> Bool {
-  distance(a.at, b.at) < 2.0 * collar_radius(bar)
+  a.any_centre(bar, p => b.any_centre(bar, q => distance(p, q) < 2.0 * collar_radius(bar)))
+}
+
+// Whether the frame or a member is in the way of a collar that doesn't hold it.
+fn is_framing_in_way(frame: Frame, collar: Collar, bar: Bar) -> Bool {
+  others = frame.members().filter(member => collar.member != member)
+  collar.any_centre(bar, p => {
+    not collar.is_on_frame() and frame.clearance(p) < collar_radius(bar)
+      or others.any(member => member.clearance(p) < collar_radius(bar))
+  })
 }
 
 spec fn Collar.is_clear_of_iron(self, frame: Frame, bar: Bar, scrolls: [Scroll]) -> Bool {
-  (@other is none or not frame.clearance(@at) < collar_radius(bar))
-    and every index, scroll in scrolls {
-      if @holds(index) {
-        not catches_tip(scroll, self, bar)
-      } else {
-        not is_in_way(scroll, self, bar)
-      }
+  not is_framing_in_way(frame, self, bar) and every index, scroll in scrolls {
+    if @holds(index) {
+      not catches_tip(scroll, @meeting(index), bar)
+    } else {
+      not is_in_way(scroll, self, bar)
     }
+  }
 }
 
 fn Collar.has_room(self, frame: Frame, bar: Bar, scrolls: [Scroll]) -> Bool {
   claim result == @is_clear_of_iron(frame, bar, scrolls)
 
-  if @other is not none and frame.clearance(@at) < collar_radius(bar) { return false }
+  if is_framing_in_way(frame, self, bar) { return false }
   for index, scroll in scrolls {
     is_blocked = if @holds(index) {
-      catches_tip(scroll, self, bar)
+      catches_tip(scroll, @meeting(index), bar)
     } else {
       is_in_way(scroll, self, bar)
     }
@@ -208,6 +266,7 @@ fn broken_rule(
   claim if result is none {
     every i in scrolls.size - 2..scrolls.size {
       is_inside(scrolls[i], frame, bar)
+        and is_clear_of_members(scrolls[i], frame, bar)
         and every j in 0..i { not scrolls[i].overlaps(scrolls[j], bar) }
         and hangs_on_two(i, scrolls[i].form, collars)
         and collars.any(collar => collar.anchors(i))
@@ -232,6 +291,7 @@ fn broken_rule(
   added = collars[first..]
   for i in right..scrolls.size {
     if not is_inside(scrolls[i], frame, bar) { return :out_of_bounds }
+    if not is_clear_of_members(scrolls[i], frame, bar) { return :overlaps }
     if scrolls[..i].any(other => scrolls[i].overlaps(other, bar)) { return :overlaps }
   }
 
@@ -263,7 +323,7 @@ pub fn Gate.add(edit self, pair: Pair) -> Refusal? {
     identical(@scrolls, old @scrolls + [pair.right, pair.right.mirrored()])
   }
 
-  if not is_right_of_centre(pair.right, @bar) { return :out_of_bounds }
+  if not is_beyond(pair.right, centre_line, @bar) { return :out_of_bounds }
   (right, first_collar) = (@scrolls.size, @collars.size)
   @scrolls.push(pair.right)
   @scrolls.push(pair.right.mirrored())
@@ -279,7 +339,7 @@ pub fn Gate.add(edit self, pair: Pair) -> Refusal? {
 }
 
 pub spec fn collars_needed(fastenings: [Fastening]) -> Int {
-  fastenings.sum(fastening => if fastening.support is :twin { 1 } else { 2 })
+  fastenings.sum(fastening => if fastening.is_shared() { 1 } else { 2 })
 }
 
 // Returns the collars of both scrolls, given the right one's place among the gate's scrolls.
@@ -292,35 +352,39 @@ fn Pair.collars(self, right: Size) -> List<Collar> {
   }
 
   var collars = List<Collar>()
-  for Fastening { at, across, support } in @fastenings {
+  for fastening in @fastenings {
+    Fastening { at, across, support } = fastening
+    member: Member? = if support is :member(held) { held } else { none }
     other: Int? = match support {
       :frame => none
-      :twin => right + 1
+      :member(_) | :twin => if fastening.is_shared() { right + 1 } else { none }
       :pair(index) => 2 * index
     }
 
-    collars.push(Collar { at, across, scroll: right, other })
-    if support is :twin { continue }
+    collars.push(Collar { at, across, scroll: right, other, member })
+    if fastening.is_shared() { continue }
     collars.push(Collar {
       at: mirror(at),
       across: mirror(across),
       scroll: right + 1,
       other: other.map(index => index + 1),
+      member: member.map(held => held.mirrored()),
     })
   }
 
   collars
 }
 
-// Whether a chain of collars leads from the scroll at `index` to the frame.
+// Whether a chain of collars leads from the scroll at `index` to the frame, or to a member of it.
 pub spec fn reaches_frame(collars: [Collar], index: Int) -> Bool {
   decreases index
 
   index >= 0 and any collar in collars {
-    collar.scroll == index and match collar.other {
-      none => true
-      some(other) => other < index and reaches_frame(collars, other)
-    }
+    collar.member is not none and collar.holds(index)
+      or collar.scroll == index and match collar.other {
+        none => true
+        some(other) => other < index and reaches_frame(collars, other)
+      }
   }
 }
 

@@ -1,5 +1,7 @@
 import ./arcs { point }
-import ./fixtures { backing_pair, empty_gate, gate_of, level_pair, two_pair_gate }
+import ./fixtures {
+  backing_pair, beside_upright, empty_gate, gate_of, level_pair, two_pair_gate, upright,
+}
 import ./scrolls { Shape }
 
 fn refusal(take gate: Gate, pair: Pair) -> Refusal? { gate.add(pair) }
@@ -129,4 +131,120 @@ test "on a large scroll, a collar has room anywhere but near the ends of the bar
 
     before += arc.length()
   }
+}
+
+test "a scroll can't cross a rail or an upright, or press into one" {
+  frame = each(
+    Frame { width: 600, height: 800, rails: [400], rail_size: 1 },
+    Frame { width: 600, height: 800, uprights: [upright(150, 0, 800)], upright_size: 1 },
+    Frame { width: 600, height: 800, uprights: [upright(0, 0, 800)], upright_size: 1 },
+  )
+  expect refusal(Gate.new(frame, 6.0), level_pair(400.0)) == :overlaps
+}
+
+test "a scroll may pass over the end of a short upright" {
+  frame = Frame { width: 600, height: 800, rails: [200], uprights: [upright(each(0, 150), 0, 200)] }
+  expect refusal(Gate.new(frame, 6.0), level_pair(400.0)) is none
+}
+
+test "twins share one collar round a middle upright, and a pair of uprights takes two" {
+  x = each(0, 100)
+  (frame, pair) = beside_upright(x, each(1, 12, 100))
+  held = gate_of([pair], frame).collars.filter(collar => collar.member is not none)
+  expect held.filter_map(collar => collar.member) == frame.members()
+  expect held.map(collar => (collar.scroll, collar.other else -1))
+    == if x == 0 { [(0, 1)] } else { [(0, -1), (1, -1)] }
+}
+
+test "a middle upright is enough to link both twins to the frame" {
+  (frame, _) = beside_upright(0, 12)
+  var right = Form { shape: :c, size: 300 }.bend(6.0)
+  curl_top = right.arcs[9].end()
+  right.move(90.0.to_radians(), point(curl_top.y + 9.05, 400.0))
+  fastenings = [-curl_top.x, curl_top.x].map(up => Fastening {
+    at: point(6.0, 400.0 + up),
+    across: point(1.0, 0.0),
+    support: :member(frame.members()[0]),
+  })
+
+  expect gate_of([Pair { right, fastenings }], frame).collars.size == 2
+}
+
+test "a middle upright's thickness doesn't count toward the space between a twin's collars" {
+  member = beside_upright(0, 100).0.members()[0]
+  shared = Collar { ..collar_at(50.0, 400.0), scroll: 0, other: 1, member }
+  (x, is_separate) = each((-149.0, false), (-150.0, true))
+  form = Form { shape: :c, size: 300 }
+  expect has_separate_collars(1, form, [shared, collar_at(x, 400.0)]) == is_separate
+}
+
+test "a fastening has to be on the member that it names, which has to be the frame's" {
+  (frame, pair) = beside_upright(100, 12)
+  expect refusal(Gate.new(Frame { ..frame, uprights: [] }, 6.0), pair) == :not_touching
+  wrong = each(
+    Fastening { ..pair.fastenings[0], support: :member(frame.members()[1]) },
+    Fastening { ..pair.fastenings[0], support: :frame },
+    Fastening { ..pair.fastenings[0], across: point(-1.0, 0.0) },
+  )
+  expect refusal(Gate.new(frame, 6.0), Pair { ..pair, fastenings: [wrong, pair.fastenings[1]] })
+    == :not_touching
+}
+
+test "a collar needs room behind a rail, from the frame and from other members" {
+  (space, has_room) = each((3, false), (4, true))
+  frame = each(
+    Frame { width: 600, height: 410 + space, rails: [400] },
+    Frame { width: 600, height: 800, rails: [400, 420 + space] },
+  )
+  collar = Collar {
+    at: point(150.0, 390.0),
+    across: point(0.0, -1.0),
+    scroll: 0,
+    other: none,
+    member: frame.members()[0],
+  }
+
+  expect collar.has_room(frame, 6.0, []) == has_room
+}
+
+test "a collar can't go round a rail where an upright stands on its other side" {
+  (x, has_room) = each((150, false), (160, false), (166, true))
+  frame = Frame { width: 600, height: 800, rails: [400], uprights: [upright(x, 400, 800)] }
+  collar = Collar {
+    at: point(150.0, 390.0),
+    across: point(0.0, -1.0),
+    scroll: 0,
+    other: none,
+    member: frame.members()[0],
+  }
+
+  expect collar.has_room(frame, 6.0, []) == has_room
+}
+
+test "a collar between scrolls, or on the frame, has no room beside a member" {
+  frame = Frame { width: 600, height: 800, rails: [400] }
+  (space, has_room) = each((9.5, false), (9.7, true))
+  collar = each(collar_at(100.0, 410.0 + space), Collar {
+    ..collar_at(-300.0, 390.0 - space),
+    other: none,
+  })
+
+  expect collar.has_room(frame, 6.0, []) == has_room
+}
+
+// At 420 the collars are clear of each other, but each one's lip would lie on the other's scroll.
+test "a collar needs room in the next panel, whichever came first" {
+  (frame, outer) = beside_upright(350, 100)
+  (y, has_room) = each((400.0, false), (420.0, false), (430.0, true))
+  expected: Refusal? = if has_room { none } else { :no_room_for_collar }
+  var inner = level_pair(y)
+  inner.fastenings[1].support = outer.fastenings[0].support
+  expect refusal(gate_of([outer], frame), inner) == expected
+  expect refusal(gate_of([inner], frame), outer) == expected
+}
+
+test "a scroll in the next panel is in a collar's way, even if it doesn't touch the member" {
+  (space, is_blocking) = each((3, true), (4, false))
+  (frame, outer) = beside_upright(350 + space, 100)
+  expect is_in_way(level_pair(400.0).right, gate_of([outer], frame).collars[0], 6.0) == is_blocking
 }
