@@ -1,8 +1,10 @@
 // Slides and turns one scroll until it rests against the iron around it. The result is only a
 // proposal, which the gate may still refuse.
 import vectors { Vec3, vec3 }
-import ./arcs { Approach, Point, centre_line, distance, point }
+import ./arcs { Approach, Edge, Point, centre_line, distance, point }
 import ./gates { Fastening, Gate, Pair, Support, least_separation, touch_tolerance }
+import ./members { Member }
+import ./panels { Panel }
 import ./scrolls { Scroll }
 
 // Touching bars are left this far apart, give or take `precision`, so that rounding them for the
@@ -15,8 +17,15 @@ const max_nudges = 24
 // A place where the scroll runs beside a support, with `space` between their faces.
 data Contact { approach: Approach, space: F64, support: Support }
 
-// A scroll is only its real size when `scale` is 1. Before that, it's shrunk about its centre.
-type Trial { scroll: Scroll, scale: F64 }
+// A member, with the face that it turns to the scroll's panel.
+data Wall { member: Member, face: Edge }
+
+// A scroll is only its real size when `scale` is 1. Before that, it's shrunk about its centre. It
+// stays in the panel where it starts.
+type Trial { scroll: Scroll, scale: F64, walls: List<Wall>, can_meet_twin: Bool }
+
+// The scroll mustn't be drawn toward iron that's behind a wall, since it could never touch it.
+fn Trial.can_reach(self, p: Point) -> Bool { @walls.all(wall => wall.face.clearance(p) > 0.0) }
 
 // The longest move for which it's fair to treat the bars as straight.
 fn Trial.stride(self) -> F64 { 0.15 * @scale * @scroll.reach }
@@ -27,10 +36,17 @@ fn Trial.contacts(self, gate: Gate, range: F64) -> List<Contact> {
   own = @scroll.arcs.map(arc => arc.moved(@scale, point(1.0, 0.0), @scroll.centre * (1.0 - @scale)))
   for arc in own {
     gate.frame.each_approach(arc, approach => {
+      if not @can_reach(approach.on - approach.away * approach.distance) { return }
       found.push(Contact { approach, space: approach.distance - gate.bar / 2.0, support: :frame })
     })
 
-    if arc.alongside_edge(centre_line) is some(approach) {
+    for Wall { member, face } in @walls {
+      approach = arc.alongside_edge(face) else continue
+      space = approach.distance - gate.bar / 2.0
+      found.push(Contact { approach, space, support: :member(member) })
+    }
+
+    if @can_meet_twin and arc.alongside_edge(centre_line) is some(approach) {
       found.push(Contact { approach, space: approach.distance - gate.bar / 2.0, support: :twin })
     }
   }
@@ -38,6 +54,7 @@ fn Trial.contacts(self, gate: Gate, range: F64) -> List<Contact> {
   horizon = @scale * @scroll.reach + gate.bar + range
   for index, pair in gate.pairs {
     if not pair.right.is_near(@scroll.centre, horizon) { continue }
+    if not @can_reach(pair.right.centre) { continue }
     for other in pair.right.arcs {
       if other.distance_to(@scroll.centre) > horizon { continue }
       for arc in own {
@@ -162,7 +179,10 @@ pub fn fit(gate: Gate, take scroll: Scroll, clearance: F64) -> Pair? {
   claim if result is some(pair) { pair.right.form == scroll.form }
 
   scale = min(clearance / (scroll.reach + gate.bar), 1.0)
-  var trial = Trial { scroll, scale }
+  panel = Panel.at(gate.frame, scroll.centre)
+  var walls = List<Wall>()
+  panel.each_member(member => walls.push(Wall { member, face: member.face_toward(scroll.centre) }))
+  var trial = Trial { scroll, scale, walls, can_meet_twin: panel.inner is none }
   if not trial.swell(gate) { return none }
   separation = least_separation(trial.scroll.form)
   resting = try trial.drawn_in(gate, 2, separation)
