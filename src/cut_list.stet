@@ -1,5 +1,6 @@
 // The list that the smith works from.
 import unicode
+import ./frames { Frame, Position, Upright }
 import ./gates { Gate }
 import ./scrolls { Form, Length, Scroll }
 import ./surveys { Gap }
@@ -63,6 +64,51 @@ fn bar_table(gate: Gate) -> Text {
   unicode.format_table(rows, [:left, :right, :right, :right])
 }
 
+// A rail is longest along its lower face. Each end of a length in millimetres is that many half
+// millimetres from the centre line.
+fn rail_length(frame: Frame, y: Position) -> Int {
+  var length = 0
+  while frame.side_of(length, 2 * y - frame.rail_size) is :inside { length += 1 }
+  length
+}
+
+// An upright is longest where it's nearest to the centre line.
+fn upright_length(frame: Frame, upright: Upright) -> Int {
+  x = max(2 * upright.x - frame.upright_size, 0)
+  (bottom, top) = frame.ends_of(upright)
+  var length = 0
+  while bottom + 2 * length < top and frame.side_of(x, bottom + 2 * length) is :inside {
+    length += 1
+  }
+
+  length
+}
+
+fn member_lines(frame: Frame) -> Text {
+  var lines = ""
+  for y in frame.rails {
+    lines.add("Rail at {y}: 1 x {rail_length(frame, y)} mm, {frame.rail_size} mm thick\n")
+  }
+
+  for upright in frame.uprights {
+    (count, length) = (if upright.x == 0 { 1 } else { 2 }, upright_length(frame, upright))
+    lines.add("Upright at {upright.x}, from {upright.low} to {upright.high}: ")
+    lines.add("{count} x {length} mm, {frame.upright_size} mm thick\n")
+  }
+
+  if frame.has_members() { lines.add("\n") }
+  lines
+}
+
+fn collar_line(gate: Gate) -> Text {
+  collars = gate.collars
+  on_frame = collars.count(collar => collar.is_on_frame())
+  on_members = collars.count(collar => collar.member is not none)
+  between = collars.size - on_frame - on_members
+  members: Text = if gate.frame.has_members() { " {on_members} to rails and uprights," } else { "" }
+  "Collars: {collars.size} ({on_frame} to the frame,{members} {between} between scrolls)"
+}
+
 fn gap_line(marks: [Gap], limit: Length) -> Text {
   widest = marks.max_by(mark => mark.width) else return "Gaps over {limit} mm: none"
   "Gaps over {limit} mm: {marks.size} marked, the widest {widest.width} mm"
@@ -71,13 +117,11 @@ fn gap_line(marks: [Gap], limit: Length) -> Text {
 pub fn text(gate: Gate, marks: [Gap], limit: Length) -> Text {
   frame = gate.frame
   arch: Text = if frame.rise > 0 { ", arch {frame.rise} mm" } else { "" }
-  collars = gate.collars
-  on_frame = collars.count(collar => collar.other is none)
   """
     Frame {frame.width} x {frame.height} mm{arch}, bar {gate.bar} mm
 
     {bar_table(gate)}
-    Collars: {collars.size} ({on_frame} to the frame, {collars.size - on_frame} between scrolls)
+    {member_lines(frame)}{collar_line(gate)}
     {gap_line(marks, limit)}
 
     """
