@@ -4,6 +4,7 @@ import ./arcs { Point, point }
 import ./cut_list
 import ./frames { Frame }
 import ./gates { Collar, Gate }
+import ./members { Member }
 import ./scrolls { Bar, Length, Scroll }
 import ./surveys { Gap }
 
@@ -12,7 +13,10 @@ const iron = "#23262b"
 const brass = "#d49a2a"
 const red = "#c4271c"
 
-const caption_width_in_ems = 36.0
+// The line of collars is longer if there are rails or uprights.
+fn caption_width_in_ems(frame: Frame) -> F64 {
+  if frame.has_members() { 54.0 } else { 36.0 }
+}
 
 fn number(value: F64) -> Text { "{(value * 1000.0).round() / 1000.0 + 0.0}" }  // -0 + 0 is 0.
 
@@ -22,11 +26,36 @@ fn coordinates(p: Point) -> Text { "{number(p.x)} {number(-p.y)}" }
 // The frame grows outward from the sizes that were given, so this only affects the picture.
 fn frame_thickness(bar: Bar) -> F64 { 2.5 * bar }
 
+// Returns the path command, less its end, that follows the top of the frame leftward.
+fn along_top(frame: Frame) -> Text {
+  if frame.arch() is some(arch) { "A {arch.radius} {arch.radius} 0 0 0" } else { "L" }
+}
+
 fn frame_outline(frame: Frame) -> Text {
   side = frame.half_width()
   spring = F64(frame.height - frame.rise)
-  top: Text = if frame.arch() is some(arch) { "A {arch.radius} {arch.radius} 0 0 0" } else { "L" }
+  top = along_top(frame)
   "M {-side} 0 H {side} V {number(-spring)} {top} {coordinates(point(-side, spring))} Z"
+}
+
+// Traces the part of a member that's inside the frame. Its top is followed from right to left: up
+// the arch, along the level and down the arch, any of which may have no length.
+fn member_outline(member: Member, frame: Frame) -> Text {
+  (foot, level) = (frame.half_width_at(member.bottom), frame.half_width_at(member.top))
+  (left, right) = (max(member.left, -foot), min(member.right, foot))
+  corners = [right, level.clamp(left, right), (-level).clamp(left, right), left]
+  var path = "M {coordinates(point(left, member.bottom))} H {number(right)}"
+  for i, x in corners {
+    if i > 0 and x == corners[i - 1] { continue }
+    command: Text = if i % 2 == 1 { along_top(frame) } else { "L" }
+    path.add(" {command} {coordinates(point(x, min(member.top, frame.height_at(x))))}")
+  }
+
+  path + " Z"
+}
+
+fn member_shape(member: Member, frame: Frame) -> Html {
+  "<path class='{member.kind.name}' d='{member_outline(member, frame)}' fill='{iron}'/>\n"
 }
 
 fn scroll_shape(scroll: Scroll) -> Html {
@@ -45,15 +74,21 @@ fn scroll_shape(scroll: Scroll) -> Html {
   "<path class='scroll' d='{path}'><title>{scroll.form}</title></path>\n"
 }
 
-// A collar is a band across both bars, which stands a little proud of each.
+// A collar is a band across its bars, which stands a little proud at each end.
 fn collar_shape(collar: Collar, bar: Bar) -> Html {
-  behind = if collar.other is none { frame_thickness(bar) } else { bar }
+  (at, behind, ahead) = match (collar.member, collar.other) {
+    (none, none) => (collar.at, frame_thickness(bar), bar)
+    (none, some(_)) => (collar.at, bar, bar)
+    (some(member), none) => (collar.at, member.thickness(), bar)
+    (some(_), some(_)) => (point(0.0, collar.at.y), collar.at.x + bar, collar.at.x + bar)
+  }
+
   (lip, side) = (gates.collar_lip(bar), gates.collar_half_width(bar))
   degrees = (-collar.across.y).atan2(collar.across.x).to_degrees()
-  place = "translate({coordinates(collar.at)}) rotate({number(degrees)})"
+  place = "translate({coordinates(at)}) rotate({number(degrees)})"
   """
     <rect class='collar' transform='{place}' x='{number(-behind - lip)}' y='{number(-side)}'
-      width='{number(behind + bar + 2.0 * lip)}' height='{number(2.0 * side)}' rx='{number(lip)}'/>
+      width='{number(behind + ahead + 2.0 * lip)}' height='{number(2.0 * side)}' rx='{number(lip)}'/>
 
     """
 }
@@ -86,7 +121,7 @@ pub fn svg(gate: Gate, marks: [Gap], limit: Length) -> Text {
   font_size = F64(frame.width + frame.height) / 110.0
   line_height = 1.4 * font_size
   margin = thickness + 2.5 * font_size
-  width = max(F64(frame.width), caption_width_in_ems * font_size) + 2.0 * margin
+  width = max(F64(frame.width), caption_width_in_ems(frame) * font_size) + 2.0 * margin
   height = F64(frame.height) + 2.0 * margin + F64(lines.size + 1) * line_height
   (left, top) = (number(-width / 2.0), number(-F64(frame.height) - margin))
 
@@ -97,6 +132,8 @@ pub fn svg(gate: Gate, marks: [Gap], limit: Length) -> Text {
       "<text x='{number(margin - width / 2.0)}' y='{y}' xml:space='preserve'>{line}</text>\n"
     )
   }
+
+  members = frame.members().map(member => member_shape(member, frame))
 
   // The frame's outline is stroked, and then filled to hide the inner half of the stroke. Corners
   // that are sharper than square are cut off, since their points could run out of the picture.
@@ -109,7 +146,7 @@ pub fn svg(gate: Gate, marks: [Gap], limit: Length) -> Text {
     <path d='{frame_outline(frame)}' fill='{paper}'/>
     <g fill='{red}' font-family='sans-serif' text-anchor='middle'>
     {marks.map(mark_shape)}</g>
-    <g fill='none' stroke='{iron}' stroke-width='{number(gate.bar)}' stroke-linecap='round'>
+    {members}<g fill='none' stroke='{iron}' stroke-width='{number(gate.bar)}' stroke-linecap='round'>
     {gate.scrolls.map(scroll_shape)}</g>
     <g fill='{brass}' stroke='{iron}' stroke-width='{number(gate.bar / 8.0)}'>
     {collar_shapes(gate)}</g>

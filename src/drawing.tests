@@ -1,4 +1,4 @@
-import ./fixtures { two_pair_gate }
+import ./fixtures { beside_upright, gate_of, two_pair_gate, upright }
 
 test "the drawing has each scroll, collar and mark, and the list" {
   picture = svg(two_pair_gate(), [Gap { x: 201, y: 13_000, width: 301 }], 100)
@@ -17,4 +17,25 @@ test "mirrored marks don't print one label over the other" {
   (x, labels) = each((100, 1), (4000, 2))
   marks = [Gap { x, y: 13_000, width: 114 }, Gap { x: -x, y: 13_000, width: 114 }]
   expect svg(two_pair_gate(), marks, 100).count(">114<") == labels
+}
+
+test "a collar goes right round an upright, and round both twins at a middle one" {
+  (x, count, width) = each((0, 1, "46.2"), (100, 2, "40.2"))
+  (frame, pair) = beside_upright(x, 30)
+  picture = svg(gate_of([pair], frame), [], 100)
+  expect picture.count("class='upright'") == count and picture.count("width='{width}'") == count
+}
+
+test "an arch cuts the ends of rails and uprights" {
+  uprights = [upright(0, 0, 800), upright(134, 0, 800)]
+  frame = Frame { width: 600, height: 800, rise: 100, rails: [400, 700, 770], uprights }
+  arc = "A 500 500 0 0 0"
+  expect frame.members().map(member => member_outline(member, frame)) == [
+    "M -300 -390 H 300 L 300 -410 L -300 -410 Z",
+    "M -300 -690 H 300 L 300 -700 {arc} 286.182 -710 L -286.182 -710 {arc} -300 -700 Z",
+    "M -195.959 -760 H 195.959 L 195.959 -760 {arc} 140 -780 L -140 -780 {arc} -195.959 -760 Z",
+    "M -6 0 H 6 L 6 -799.964 {arc} 0 -800 {arc} -6 -799.964 Z",
+    "M 128 0 H 140 L 140 -780 {arc} 128 -783.338 Z",
+    "M -140 0 H -128 L -128 -783.338 {arc} -140 -780 Z",
+  ]
 }

@@ -36,6 +36,22 @@ pub fn Frame.arch(self) -> Arch? {
   Arch { centre: point(0.0, F64(@height) - radius), radius }
 }
 
+// Returns the height of the top or the arch, at a place between the sides.
+pub fn Frame.height_at(self, x: F64) -> F64 {
+  arch = @arch() else return F64(@height)
+  arch.centre.y + (arch.radius * arch.radius - x * x).sqrt()
+}
+
+// Returns the distance from the centre line to a side or the arch, at a height within the frame.
+pub fn Frame.half_width_at(self, y: F64) -> F64 {
+  depth = F64(@height) - y
+  if @arch() is some(arch) and depth < F64(@rise) {
+    return (depth * (2.0 * arch.radius - depth)).sqrt()
+  }
+
+  @half_width()
+}
+
 fn Frame.edges(self) -> [Edge; 4] {
   [
     Edge { through: point(0.0, 0.0), inward: point(0.0, 1.0) },
