@@ -10,6 +10,10 @@ pub type Position = Int where 0 <= it <= 10_000
 // rail's or the frame's.
 pub data Upright { x: Position, low: Position, high: Position }
 
+pub Upright is Shown {
+  fn text(self) -> Text { "{@x}:{@low}-{@high}" }
+}
+
 // The top `rise` of the height is a circular arch. With no rise, the frame is a rectangle.
 pub data Frame {
   width: Length,

@@ -11,6 +11,20 @@ pub type Fault =
   | end_off_rail(Upright)
   | uprights_meet(Upright, Upright)
 
+// Each message names the option that has to change.
+pub fn Fault.message(self) -> Text {
+  match self {
+    :rail_meets_frame(y) => "--rail {y} touches or passes the bottom or the top"
+    :rails_meet(a, b) => "--rail {b} touches or passes the rail at {a}"
+    :upright_meets_side(upright) => "--upright {upright.x} touches or passes a side"
+    :upright_meets_image(upright) => "--upright {upright.x} touches or passes its own mirror image"
+    :wrong_low(upright) => "--upright {upright} must begin at 0 or at a rail"
+    :wrong_high(upright) => "--upright {upright} must end at a higher rail or at the frame's height"
+    :end_off_rail(upright) => "--upright {upright} has an end that isn't wholly on its rail"
+    :uprights_meet(a, b) => "--upright {b} touches or passes the upright at {a}"
+  }
+}
+
 fn upright_fault(frame: Frame, upright: Upright) -> Fault? {
   Upright { x, low, high } = upright
   outer_face = 2 * x + frame.upright_size  // in half millimetres

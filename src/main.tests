@@ -147,6 +147,109 @@ test "no list is printed for a drawing that wasn't saved" with scenarios {
   })
 }
 
+// Expects the whole list of a gate whose panels are all too narrow to need a scroll.
+fn expect_bare_list(order: Str, frame: Str, members: Str) {
+  stdout = """
+    Frame {frame}, bar 6 mm
+
+    Scroll  Count  Each (mm)  Total (mm)
+    All         0                      0
+
+    {members}
+
+    Collars: 0 (0 to the frame, 0 to rails and uprights, 0 between scrolls)
+    Gaps over 100 mm: none
+
+    """
+  with_tool(() => {
+    expect run_command("{order} C90 -o gate.svg") == CommandResult { exit_code: 0, stdout }
+  })
+}
+
+const dog_bars = "--width 324 --height 520 --rail 410 --upright 56:0-410"
+
+test "panels that pass a ball of just the limit stay empty" with scenarios {
+  expect_bare_list(
+    dog_bars,
+    "324 x 520 mm",
+    """
+      Rail at 410: 1 x 324 mm, 20 mm thick
+      Upright at 56, from 0 to 410: 2 x 400 mm, 12 mm thick
+      """,
+  )
+}
+
+test "a rail that's 1 mm thinner leaves a gap, which is refused if no scroll fits" with scenarios {
+  with_tool(() => {
+    refused = run_command("{dog_bars} --rail-size 19 C2000 -o gate.svg")
+    expect refused.exit_code == 1 and refused.stdout == "" and refused.stderr.contains("fasten")
+  })
+}
+
+test "an arch shortens rails and uprights, and a full upright may be given either way"
+    with scenarios {
+  members = "--upright 112 --rail 500 --upright 0 --upright 112:0-600"
+  order = "--width 436 --height 600 --arch 218 {members}"
+  expect_bare_list(
+    order,
+    "436 x 600 mm, arch 218 mm",
+    """
+      Rail at 500: 1 x 379 mm, 20 mm thick
+      Upright at 0, from 0 to 600: 1 x 600 mm, 12 mm thick
+      Upright at 112, from 0 to 600: 2 x 573 mm, 12 mm thick
+      """,
+  )
+}
+
+test "rails and uprights are listed once each and in order, however they're given" with scenarios {
+  rails = "--rail 500 --rail 100 --rail 380 --rail 100 --rail-size 25"
+  uprights = "--upright-size 16 --upright 0:500-900 --upright 0:100-380"
+  expect_bare_list(
+    "--width 216 --height 900 {rails} {uprights}",
+    "216 x 900 mm",
+    """
+      Rail at 100: 1 x 216 mm, 25 mm thick
+      Rail at 380: 1 x 216 mm, 25 mm thick
+      Rail at 500: 1 x 216 mm, 25 mm thick
+      Upright at 0, from 100 to 380: 1 x 255 mm, 16 mm thick
+      Upright at 0, from 500 to 900: 1 x 388 mm, 16 mm thick
+      """,
+  )
+}
+
+test "a wrong rail or upright is refused, naming the option" with scenarios {
+  garden = "--width 900 --height 1400"
+  arched = "--width 436 --height 600 --arch 218"
+  with_tool(() => {
+    for (order, reason) in [
+      ("{garden} --rail 400 --rail 420", "--rail 420 touches or passes the rail at 400"),
+      ("{garden} --rail 1390", "--rail 1390 touches or passes the bottom or the top"),
+      ("{garden} --rail -450", "--rail"),
+      ("{garden} --rail 450.5", "--rail"),
+      ("{garden} --rail 9223372036854775807", "--rail"),
+      ("{garden} --rail-size 0", "--rail-size"),
+      ("{garden} --upright-size 101", "--upright-size"),
+      ("{garden} --upright 6", "--upright 6 touches or passes its own mirror image"),
+      ("{garden} --upright 444", "--upright 444 touches or passes a side"),
+      ("{garden} --rail 450 --upright 90 --upright 90:0-450", "--upright 90:0-1400 touches"),
+      ("{garden} --rail 450 --upright 100:0-400", "--upright 100:0-400 must end at"),
+      ("{garden} --rail 450 --upright 100:10-450", "--upright 100:10-450 must begin at"),
+      ("{arched} --rail 580 --upright 112:0-580", "--upright 112:0-580 has an end that isn't"),
+    ] {
+      refused = run_command("{order} C300 -o gate.svg")
+      expect refused.exit_code == 2 and refused.stdout == "" and refused.stderr.contains(reason)
+    }
+
+    for text in ["-50", "5.5", "50:", "50:0", "50:0-", ":0-500", "50:0-500-500", "10001"] {
+      refused = run("C240 --upright {text}")
+      expect refused.exit_code == 2 and refused.stderr.contains("--upright")
+      expect refused.stderr.contains("must be X or X:LOW-HIGH")
+    }
+
+    expect read_file("gate.svg") == "old"
+  })
+}
+
 fn make_and_inspect(job: Job) {
   frame = "--width {job.width} --height {job.height} --arch {job.arch}"
   done = run_command("{frame} --bar {job.bar} --gap {job.gap} --drafts 1 -o gate.svg {job.sizes}")
