@@ -30,24 +30,25 @@ fn Trial.can_reach(self, p: Point) -> Bool { @walls.all(wall => wall.face.cleara
 // The longest move for which it's fair to treat the bars as straight.
 fn Trial.stride(self) -> F64 { 0.15 * @scale * @scroll.reach }
 
-// Returns the contacts with less space than `range`, closest first.
-fn Trial.contacts(self, gate: Gate, range: F64) -> List<Contact> {
-  var found = List<Contact>()
+// Visits every contact that may have less space than `range`.
+fn Trial.each_contact(self, gate: Gate, range: F64, visit: fn(Contact)) {
   own = @scroll.arcs.map(arc => arc.moved(@scale, point(1.0, 0.0), @scroll.centre * (1.0 - @scale)))
   for arc in own {
     gate.frame.each_approach(arc, approach => {
       if not @can_reach(approach.on - approach.away * approach.distance) { return }
-      found.push(Contact { approach, space: approach.distance - gate.bar / 2.0, support: :frame })
+      visit(Contact { approach, space: approach.distance - gate.bar / 2.0, support: :frame })
     })
 
-    for Wall { member, face } in @walls {
+    if @can_meet_twin and arc.alongside_edge(centre_line) is some(approach) {
+      visit(Contact { approach, space: approach.distance - gate.bar / 2.0, support: :twin })
+    }
+  }
+
+  for Wall { member, face } in @walls {
+    for arc in own {
       approach = arc.alongside_edge(face) else continue
       space = approach.distance - gate.bar / 2.0
-      found.push(Contact { approach, space, support: :member(member) })
-    }
-
-    if @can_meet_twin and arc.alongside_edge(centre_line) is some(approach) {
-      found.push(Contact { approach, space: approach.distance - gate.bar / 2.0, support: :twin })
+      visit(Contact { approach, space, support: :member(member) })
     }
   }
 
@@ -59,12 +60,20 @@ fn Trial.contacts(self, gate: Gate, range: F64) -> List<Contact> {
       if other.distance_to(@scroll.centre) > horizon { continue }
       for arc in own {
         approach = arc.alongside(other) else continue
-        found.push(Contact { approach, space: approach.distance - gate.bar, support: :pair(index) })
+        visit(Contact { approach, space: approach.distance - gate.bar, support: :pair(index) })
       }
     }
   }
+}
 
-  found.retain(contact => contact.space < range)
+// Returns the contacts with less space than `range`, closest first.
+fn Trial.contacts(self, gate: Gate, range: F64) -> List<Contact> {
+  var found = List<Contact>()
+  found.reserve(@scroll.arcs.size)
+  @each_contact(gate, range, contact => {
+    if contact.space < range { found.push(contact) }
+  })
+
   found.sort_by(contact => contact.space)
   found
 }

@@ -174,12 +174,12 @@ pub fn Survey.nearest(self, p: Point) -> Gap? {
 // that moves from the patch's middle gains no more clearance than the distance that it moves.
 pub fn Survey.bound(self, patch: Patch) -> Int {
   (x, y) = patch.middle()
-  clearance = @clearance(x, y)
-  moved = ball_width(clearance + patch.reach())
+  (clearance, reach) = (@clearance(x, y), patch.reach())
+  moved = ball_width(clearance + reach)
 
   // Without these, the middle of a long panel or frame would have to be measured at every step. A
   // patch with no iron in it is all in one panel.
-  if @frame.has_members() and clearance > patch.reach() {
+  if @frame.has_members() and clearance > reach {
     return min(moved, ball_width(Panel.at(@frame, point_at(x, y)).breadth(@frame) / 2.0))
   }
 
