@@ -3,7 +3,22 @@
 import vectors { vec2 }
 import ./svg_reader { Dot, Element, Picture, apart, number, numbers, read_picture }
 
-pub data Job { width: Int, height: Int, arch: Int, bar: F64, gap: Int, sizes: Text }
+// Each upright is X, LOW and HIGH. They and the rails are in the order that they should be listed.
+pub data Job {
+  width: Int,
+  height: Int,
+  arch: Int,
+  bar: F64,
+  gap: Int,
+  sizes: Text,
+  rails: List<Int> = [],
+  rail_size: Int = 20,
+  uprights: List<(Int, Int, Int)> = [],
+  upright_size: Int = 12,
+}
+
+// Where a rail or an upright should be, before the frame cuts it, and how its line should begin.
+data Strip { class: Text, low: Dot, high: Dot, size: F64, label: Text }
 
 data Iron { name: Text, dots: List<Dot> }
 
@@ -68,12 +83,91 @@ fn Job.inside_by(self, p: Dot) -> F64 {
   if above_centre < 0.0 { boxed } else { min(boxed, radius - vec2(p.x, above_centre).length()) }
 }
 
-fn expect_no_overlap(job: Job, irons: [Iron]) {
+fn Job.strips(self) -> List<Strip> {
+  (rail, upright, side) = (F64(@rail_size), F64(@upright_size), F64(@width) / 2.0)
+  var all = @rails.map(y => {
+    (low, high) = (vec2(-side, -F64(y) - rail / 2.0), vec2(side, -F64(y) + rail / 2.0))
+    Strip { class: "rail", low, high, size: rail, label: "Rail at {y}: 1" }
+  })
+
+  for (x, from, to) in @uprights {
+    foot = F64(from) + if @rails.has(from) { rail / 2.0 } else { 0.0 }
+    head = F64(to) - if @rails.has(to) { rail / 2.0 } else { 0.0 }
+    middles = Set.of([x, -x])
+    label: Text = "Upright at {x}, from {from} to {to}: {middles.size}"
+    for middle in middles {
+      low = vec2(F64(middle) - upright / 2.0, -head)
+      all.push(Strip {
+        class: "upright",
+        low,
+        high: vec2(low.x + upright, -foot),
+        size: upright,
+        label,
+      })
+    }
+  }
+
+  all
+}
+
+fn Strip.distance_to(self, p: Dot) -> F64 { apart(p, p.max(@low).min(@high)) }
+
+fn Strip.inside_by(self, p: Dot) -> F64 {
+  margin = (p - @low).min(@high - p)
+  min(margin.x, margin.y)
+}
+
+// Each one is drawn solid, just where its strip is inside the frame, and is listed at that length.
+fn expect_members(job: Job, picture: Picture, strips: [Strip], list: Str) {
+  drawn = of_class(picture, "rail") + of_class(picture, "upright")
+  paragraphs = list.split_text("\n\n").list()
+  expect drawn.size == strips.size and paragraphs.size == if strips.is_empty() { 3 } else { 4 }
+  var lines = List<Text>()
+  for i, strip in strips {
+    expect drawn[i].get("class") == strip.class and drawn[i].get("d").ends_with("Z")
+    expect is_dark(drawn[i].get("fill")) and drawn[i].get("stroke") == ""
+    var low = strip.high, high = strip.low
+    for dot in drawn[i].dots(1.0) {
+      expect min(job.inside_by(dot), strip.inside_by(dot)).abs() < 0.002
+      (low, high) = (low.min(dot), high.max(dot))
+    }
+
+    extent = high - low
+    (length, size) = if strip.class == "rail" { (extent.x, extent.y) } else { (extent.y, extent.x) }
+    listed = between(list, "\n{strip.label} x ", " mm")
+    expect size == strip.size and length - 0.002 <= number(listed) <= length + 1.002
+    lines.push_unique("{strip.label} x {listed} mm, {size} mm thick")
+  }
+
+  expect strips.is_empty() or paragraphs[2] == lines.join("\n")
+}
+
+fn Band.is_on_frame(self, job: Job) -> Bool { job.inside_by(@at).abs() <= 0.1 }
+
+fn Band.strip(self, strips: [Strip]) -> Strip? {
+  strips.first_where(strip => strip.distance_to(@at) <= 0.1)
+}
+
+// Returns where scrolls should touch inside the band. Round a middle upright, that's on both faces.
+fn Band.touches(self, strips: [Strip]) -> List<Dot> {
+  if @at.x == 0.0 and @strip(strips) is some(strip) {
+    return [vec2(strip.low.x, @at.y), vec2(strip.high.x, @at.y)]
+  }
+
+  [@at]
+}
+
+fn irons_within(irons: [Iron], places: [Dot], range: F64) -> List<Iron> {
+  irons.filter(iron => places.any(p => iron.is_within(p, range)))
+}
+
+fn expect_no_overlap(job: Job, irons: [Iron], strips: [Strip]) {
   var dots = List<(Dot, Int)>()
   for owner, iron in irons { dots.append(iron.dots.map(dot => (dot, owner))) }
   dots.sort_by(((dot, _)) => dot.y)
   for i, (dot, owner) in dots {
     expect job.inside_by(dot) >= job.bar / 2.0
+    expect strips.all(strip => strip.distance_to(dot) >= job.bar / 2.0)
     for (other, other_owner) in dots[i..] {
       if other.y - dot.y > job.bar { break }
       if owner != other_owner { expect apart(dot, other) >= job.bar }
@@ -115,22 +209,30 @@ fn expect_form(job: Job, iron: Iron) {
   expect (apart(end, iron.farthest_from(end)) + job.bar - iron.size()).abs() < job.bar / 50.0
 }
 
-fn expect_fastened(job: Job, irons: [Iron], collars: [Dot]) {
+fn expect_fastened(job: Job, irons: [Iron], strips: [Strip], bands: [Band]) {
+  collars = bands.flat_map(band => band.touches(strips))
   collars_on = irons.map(iron => collars.filter(at => iron.is_within(at, job.bar / 2.0 + 0.1)))
-  on_frame = collars.filter(at => job.inside_by(at).abs() <= 0.1)
-  for collar in collars {
-    // It holds two bars, and no third bar or other collar is in its way.
-    scroll_count = if on_frame.has(collar) { 1 } else { 2 }
-    expect collars_on.count(own => own.has(collar)) == scroll_count
-    expect irons.count(iron => iron.is_within(collar, 2.0 * job.bar)) == scroll_count
-    expect collars.count(other => apart(collar, other) < 3.0 * job.bar) == 1
+  var anchored = List<Dot>()
+  for band in bands {
+    touches = band.touches(strips)
+    is_anchor = band.is_on_frame(job) or band.strip(strips) is not none
+    if is_anchor { anchored.extend(touches) }
+
+    // Two bars meet at each touch, and no other bar or collar is in its way.
+    scroll_count = if is_anchor { 1 } else { 2 }
+    expect irons_within(irons, touches, 2.0 * job.bar).size == scroll_count * touches.size
+    for at in touches {
+      expect collars_on.count(own => own.has(at)) == scroll_count
+      expect collars.count(other => other == at) == 1
+      expect collars.all(other => touches.has(other) or apart(at, other) >= 3.0 * job.bar)
+    }
   }
 
   for i, own in collars_on {
     expect own.any(a => own.any(b => apart(a, b) >= irons[i].size() / 3.0))
   }
 
-  var anchored = on_frame, loose = collars_on
+  var loose = collars_on
   while loose.find_where(own => own.any(collar => anchored.has(collar))) is some(next) {
     anchored.append(loose.remove(next))
   }
@@ -158,25 +260,46 @@ fn crossing(band: Band, iron: Iron, bar: F64) -> F64 {
   band.axis.dot(iron.dots[nearest] - band.at)
 }
 
-// A collar goes round both of the bars that it holds, and stands a little proud of each.
-fn expect_wrapped(job: Job, irons: [Iron], band: Band) {
+// A collar goes round all of the bars that it holds, and stands a little proud at each end.
+fn expect_wrapped(job: Job, irons: [Iron], strips: [Strip], band: Band) {
   bar = job.bar
-  held = irons.filter(iron => iron.is_within(band.at, bar / 2.0 + 0.1))
+  held = irons_within(irons, band.touches(strips), bar / 2.0 + 0.1)
   middles = held.map(iron => crossing(band, iron, bar)).sorted_by(middle => middle)
   expect band.low.y == -band.high.y and bar / 2.0 <= band.high.y <= bar
 
-  // The frame is behind the band's middle, and is two and a half bars thick.
+  // Behind a lone scroll is a rail, an upright or the frame, which is two and a half bars thick.
   (back, front) = match middles {
-    [only] => (-2.5 * bar, only + bar / 2.0)
+    [only] => (-(band.strip(strips)?.size else (2.5 * bar)), only + bar / 2.0)
     [first, second] => (first - bar / 2.0, second + bar / 2.0)
     else => panic("a collar holds one scroll or two")
   }
 
   expect back - bar / 2.0 < band.low.x < back and front < band.high.x < front + bar / 2.0
   expect job.inside_by(band.place(vec2(band.high.x, 0.0))) > 0.0
-  if held.size == 1 {
+  if held.size == 1 and band.strip(strips) is none {
     expect job.inside_by(band.place(vec2(band.low.x, 0.0))) < -2.5 * bar
   }
+}
+
+// Returns dots all round the band's edge.
+fn Band.rim(self) -> List<Dot> {
+  var dots = List<Dot>()
+  for i in 0..=100 {
+    p = @low.mix(@high, F64(i) / 100.0)
+    dots.extend([vec2(p.x, @low.y), vec2(p.x, @high.y), vec2(@low.x, p.y), vec2(@high.x, p.y)])
+  }
+
+  dots.map(dot => @place(dot))
+}
+
+// A collar, as it's drawn, lies on no other collar and on no iron that it doesn't hold.
+fn expect_room(job: Job, irons: [Iron], strips: [Strip], bands: [Band], band: Band) {
+  (rim, own) = (band.rim(), band.strip(strips))
+  expect band.is_on_frame(job) or rim.all(dot => job.inside_by(dot) > 0.0)
+  expect strips.all(strip => own == strip or rim.all(dot => strip.distance_to(dot) > 0.0))
+  expect bands.all(other => other == band or rim.all(dot => other.distance_to(dot) > 0.0))
+  expect irons.count(iron => iron.dots.any(dot => band.distance_to(dot) < job.bar / 2.0))
+    == irons_within(irons, band.touches(strips), job.bar / 2.0 + 0.1).size
 }
 
 // Expects a row for each form that's drawn and no other, longest first, and then their totals.
@@ -203,13 +326,16 @@ fn expect_bars_listed(irons: [Iron], list: Str) {
   expect numbers(between(list, "\nAll ", "\n")) == [F64(irons.size), total]
 }
 
-fn expect_summary(job: Job, collars: [Dot], marks: [(Dot, F64)], list: Str) {
+fn expect_summary(job: Job, strips: [Strip], bands: [Band], marks: [(Dot, F64)], list: Str) {
   arch: Text = if job.arch > 0 { " arch {job.arch} mm," } else { "" }
   expect list.starts_with("Frame {job.width} x {job.height} mm,{arch} bar {job.bar} mm\n")
 
-  on_frame = collars.count(at => job.inside_by(at).abs() <= 0.1)
+  on_frame = bands.count(band => band.is_on_frame(job))
+  on_strips = bands.count(band => band.strip(strips) is not none)
+  rest = bands.size - on_frame - on_strips
+  part: Text = if strips.is_empty() { "" } else { "{on_strips} to rails and uprights, " }
   expect between(list, "\nCollars: ", "\n")
-    == "{collars.size} ({on_frame} to the frame, {collars.size - on_frame} between scrolls)"
+    == "{bands.size} ({on_frame} to the frame, {part}{rest} between scrolls)"
 
   gaps: Text = match marks.map(((_, radius)) => 2.0 * radius).max() {
     some(widest) => "{marks.size} marked, the widest {widest} mm"
@@ -231,16 +357,25 @@ fn read_mark(picture: Picture, index: Int) -> (Dot, F64) {
 }
 
 // The diameter of the ball that passes at a point, given the dots that could be nearest to it.
-fn Job.ball_at(self, p: Dot, dots: [Dot]) -> F64 {
+fn Job.ball_at(self, p: Dot, dots: [Dot], strips: [Strip]) -> F64 {
   var least = F64.infinity()
   for dot in dots { least = min(least, (dot - p).length_squared()) }
-  2.0 * min(@inside_by(p), least.sqrt() - @bar / 2.0)
+  var radius = min(@inside_by(p), least.sqrt() - @bar / 2.0)
+  for strip in strips { radius = min(radius, strip.distance_to(p)) }
+  2.0 * radius
 }
 
 // Rolls a ball over a square that reaches `half` each way. It looks at each quarter in turn, until
 // no ball there could be too wide for the limit or for its mark, or the square is a speck.
-fn expect_square_marked(job: Job, middle: Dot, half: F64, dots: [Dot], marks: [(Dot, F64)]) {
-  (ball, range) = (job.ball_at(middle, dots), 1.415 * half)
+fn expect_square_marked(
+  job: Job,
+  strips: [Strip],
+  middle: Dot,
+  half: F64,
+  dots: [Dot],
+  marks: [(Dot, F64)],
+) {
+  (ball, range) = (job.ball_at(middle, dots, strips), 1.415 * half)
   if is_allowed(job, middle, range, ball + 2.0 * range, marks) { return }
   expect is_allowed(job, middle, 0.0, ball, marks)
   if half < 0.005 { return }
@@ -248,7 +383,7 @@ fn expect_square_marked(job: Job, middle: Dot, half: F64, dots: [Dot], marks: [(
   near = dots.filter(dot => apart(dot, middle) <= (ball + job.bar) / 2.0 + 2.0 * range)
   over = marks.filter(((centre, radius)) => apart(centre, middle) <= radius + range)
   for corner in [vec2(-1.0, -1.0), vec2(-1.0, 1.0), vec2(1.0, -1.0), vec2(1.0, 1.0)] {
-    expect_square_marked(job, middle + corner * (half / 2.0), half / 2.0, near, over)
+    expect_square_marked(job, strips, middle + corner * (half / 2.0), half / 2.0, near, over)
   }
 }
 
@@ -261,11 +396,11 @@ fn is_allowed(job: Job, p: Dot, range: F64, ball: F64, marks: [(Dot, F64)]) -> B
     )
 }
 
-fn expect_gaps_marked(job: Job, irons: [Iron], marks: [(Dot, F64)]) {
+fn expect_gaps_marked(job: Job, irons: [Iron], strips: [Strip], marks: [(Dot, F64)]) {
   dots = irons.flat_map(iron => iron.dots)
   for i, (centre, radius) in marks {
     // A mark is a ball over the limit, with its diameter rounded up to a whole millimetre.
-    ball = job.ball_at(centre, dots)
+    ball = job.ball_at(centre, dots, strips)
     expect ball > F64(job.gap) and radius * 2.0 == (radius * 2.0).round()
     expect 2.0 * radius - 1.0 < ball <= 2.0 * radius + 0.1
     image = centre * vec2(-1.0, 1.0)
@@ -280,7 +415,7 @@ fn expect_gaps_marked(job: Job, irons: [Iron], marks: [(Dot, F64)]) {
   }
 
   half = F64(max(job.width, job.height)) / 2.0
-  expect_square_marked(job, vec2(0.0, -half), half, dots, marks)
+  expect_square_marked(job, strips, vec2(0.0, -half), half, dots, marks)
 }
 
 // The frame is a wide line, whose inner half is painted over. That and the paper have to come
@@ -293,7 +428,8 @@ fn expect_frame(job: Job, picture: Picture) {
   expect line.number("stroke-width") == 5.0 * job.bar
   expect inside.get("d") == line.get("d") and inside.get("stroke") == ""
   for element in picture.elements[3..] {
-    expect element.tag == "text" or element.get("class") is "scroll" | "collar" | "gap"
+    expect element.tag == "text"
+      or element.get("class") is "scroll" | "collar" | "gap" | "rail" | "upright"
   }
 
   outline = line.dots(1.0)
@@ -332,6 +468,7 @@ pub fn inspect(job: Job, source: Str, list: Str) {
   irons = of_class(picture, "scroll").map(element => read_iron(element, job.bar))
   bands = of_class(picture, "collar").map(read_band)
   collars = bands.map(band => band.at)
+  strips = job.strips()
   var marks = List<(Dot, F64)>()
   for index, element in picture.elements {
     if element.get("class") == "gap" { marks.push(read_mark(picture, index)) }
@@ -340,17 +477,19 @@ pub fn inspect(job: Job, source: Str, list: Str) {
   expect irons.size > 0
   expect_frame(job, picture)
   expect_caption(job, picture, list)
-  expect_no_overlap(job, irons)
+  expect_members(job, picture, strips, list)
+  expect_no_overlap(job, irons, strips)
   expect_mirrored(irons)
   for iron in irons { expect_form(job, iron) }
-  expect_fastened(job, irons, collars)
+  expect_fastened(job, irons, strips, bands)
   for band in bands {
-    expect_wrapped(job, irons, band)
+    expect_wrapped(job, irons, strips, band)
+    expect_room(job, irons, strips, bands, band)
     expect [band.low, band.high].all(corner => picture.shows(band.place(corner), 0.0))
     expect collars.has(band.at * vec2(-1.0, 1.0))
   }
 
   expect_bars_listed(irons, list)
-  expect_summary(job, collars, marks, list)
-  expect_gaps_marked(job, irons, marks)
+  expect_summary(job, strips, bands, marks, list)
+  expect_gaps_marked(job, irons, strips, marks)
 }

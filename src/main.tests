@@ -1,6 +1,7 @@
 // These tests run the real main on a simulated machine.
 import random
 import server/scenarios { CommandResult, read_file, run_command }
+import ./fixtures
 import ./inspection { Job, inspect }
 
 fn with_tool(scene: fn()) {
@@ -251,7 +252,10 @@ test "a wrong rail or upright is refused, naming the option" with scenarios {
 }
 
 fn make_and_inspect(job: Job) {
-  frame = "--width {job.width} --height {job.height} --arch {job.arch}"
+  var frame = "--width {job.width} --height {job.height} --arch {job.arch}"
+  frame.add(" --rail-size {job.rail_size} --upright-size {job.upright_size}")
+  for y in job.rails { frame.add(" --rail {y}") }
+  for (x, low, high) in job.uprights { frame.add(" --upright {x}:{low}-{high}") }
   done = run_command("{frame} --bar {job.bar} --gap {job.gap} --drafts 1 -o gate.svg {job.sizes}")
   expect done.exit_code == 0
   inspect(job, read_file("gate.svg") else panic("it was saved"), done.stdout)
@@ -301,6 +305,60 @@ test "the drawing of a random job keeps every rule" with scenarios {
     bar: F64(rng.between(8, 16)) / 2.0,
     gap: rng.between(40, 200),
     sizes: "C{rng.between(120, 450)} S{rng.between(120, 300)}",
+  }
+
+  with_tool(() => make_and_inspect(job))
+}
+
+const wicket = Job { width: 600, height: 700, arch: 0, bar: 6.0, gap: 80, sizes: "C240 S200 C100" }
+
+const divided_jobs: List<Job> = [
+  // iron that's thinner than a collar's lip
+  Job { ..wicket, rails: [300], rail_size: 1, uprights: [(0, 0, 700)], upright_size: 1 },
+  // the thickest iron
+  Job { ..wicket, rails: [300], rail_size: 100, uprights: [(0, 0, 700)], upright_size: 100 },
+  // dog bars under a lock rail, and a middle upright over it
+  Job { ..wicket, rails: [250], uprights: [(0, 250, 700), (60, 0, 250), (180, 0, 250)] },
+  // no room for a lip behind any of them
+  Job { ..wicket, rails: [12, 400, 422], uprights: [(7, 0, 700), (292, 0, 700)] },
+  // barely room
+  Job { ..wicket, rails: [14, 400, 424], uprights: [(10, 0, 700), (290, 0, 700)] },
+  // a rail across the arch's spring, and an upright that meets the arch inside a rail
+  Job { ..wicket, arch: 300, rails: [400, 640, 689], uprights: [(180, 0, 700)] },
+]
+
+test "the drawing of an odd job with rails and uprights keeps every rule" with scenarios {
+  set_time_limit(120s)
+  job = divided_jobs[each(0..divided_jobs.size)]
+  with_tool(() => make_and_inspect(job))
+}
+
+// No pair fits in the middle panel, which has the widest gaps.
+test "a panel that takes no scroll is marked, and the others are still filled" with scenarios {
+  job = Job { ..wicket, width: 490, height: 600, sizes: "C200", uprights: [(91, 0, 600)] }
+  with_tool(() => {
+    make_and_inspect(job)
+    expect read_file("gate.svg") is some(picture) and picture.contains("the widest 170 mm")
+  })
+}
+
+test "the drawing of a random job with rails and uprights keeps every rule" with scenarios {
+  set_time_limit(120s)
+  var rng = random.new(each(0..16))
+  (width, height) = (rng.between(600, 1000), rng.between(600, 1000))
+  arch = rng.below(2) * rng.below(width / 2)
+  frame = fixtures.divided(Frame { width, height, rise: arch }, rng.between(1, 3), edit rng)
+  job = Job {
+    width,
+    height,
+    arch,
+    bar: F64(rng.between(8, 16)) / 2.0,
+    gap: rng.between(40, 120),
+    sizes: "C{rng.between(120, 300)} S{rng.between(120, 240)}",
+    rails: frame.rails.map(y => Int(y)),
+    rail_size: frame.rail_size,
+    uprights: frame.uprights.map(upright => (Int(upright.x), Int(upright.low), Int(upright.high))),
+    upright_size: frame.upright_size,
   }
 
   with_tool(() => make_and_inspect(job))
