@@ -295,8 +295,9 @@ fn Band.rim(self) -> List<Dot> {
 // A collar, as it's drawn, lies on no other collar and on no iron that it doesn't hold.
 fn expect_room(job: Job, irons: [Iron], strips: [Strip], bands: [Band], band: Band) {
   (rim, own) = (band.rim(), band.strip(strips))
-  expect band.is_on_frame(job) or rim.all(dot => job.inside_by(dot) > 0.0)
-  expect strips.all(strip => own == strip or rim.all(dot => strip.distance_to(dot) > 0.0))
+  inside = rim.filter(dot => job.inside_by(dot) > 0.0)  // A strip has no iron outside the frame.
+  expect band.is_on_frame(job) or inside.size == rim.size
+  expect strips.all(strip => own == strip or inside.all(dot => strip.distance_to(dot) > 0.0))
   expect bands.all(other => other == band or rim.all(dot => other.distance_to(dot) > 0.0))
   expect irons.count(iron => iron.dots.any(dot => band.distance_to(dot) < job.bar / 2.0))
     == irons_within(irons, band.touches(strips), job.bar / 2.0 + 0.1).size

@@ -325,6 +325,19 @@ const divided_jobs: List<Job> = [
   Job { ..wicket, rails: [14, 400, 424], uprights: [(10, 0, 700), (290, 0, 700)] },
   // a rail across the arch's spring, and an upright that meets the arch inside a rail
   Job { ..wicket, arch: 300, rails: [400, 640, 689], uprights: [(180, 0, 700)] },
+  // a collar on the arch that leans out over the end of a rail
+  Job {
+    width: 943,
+    height: 928,
+    arch: 467,
+    bar: 8.0,
+    gap: 99,
+    sizes: "C272 S235",
+    rails: [94, 439, 450, 672, 811],
+    rail_size: 1,
+    uprights: [(0, 439, 811), (180, 0, 439), (201, 0, 450), (319, 439, 672), (387, 94, 672)],
+    upright_size: 1,
+  },
 ]
 
 test "the drawing of an odd job with rails and uprights keeps every rule" with scenarios {
