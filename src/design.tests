@@ -136,3 +136,21 @@ test "a placement that narrows no wide gap isn't a candidate" {
   opening = survey.nearest(point(0.0, 400.0)) else panic("it's in the frame")
   expect (try_form(order.forms[0], order, gate, survey, opening, 1).size > 0) == has_candidates
 }
+
+test "README.md's gate has scrolls collared to a rail and a middle upright in all four panels" {
+  set_time_limit(120s)
+  uprights = [fixtures.upright(0, 0, 1400)]
+  frame = Frame { width: 900, height: 1400, rise: 250, rails: [450], uprights }
+  gate = design(Order { ..order_of("C110 C180 C300 S360"), frame })
+  for member in frame.members() {
+    var panels = Set<(Bool, Bool)>()
+    for collar in gate.collars.filter(one => one.member == member) {
+      for index in [collar.scroll, collar.other else collar.scroll] {
+        centre = gate.scrolls[index].centre
+        panels.add((centre.x > 0.0, centre.y > 450.0))
+      }
+    }
+
+    expect panels.size == 4
+  }
+}
