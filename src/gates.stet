@@ -50,11 +50,13 @@ pub type Gate {
   claim every i, pair in @pairs {
     identical(@scrolls[2 * i], pair.right) and identical(@scrolls[2 * i + 1], pair.right.mirrored())
   }
-  // Twins share a collar, and any other fastening takes one on each side.
+  // Twins share a collar, on each other or round a middle upright. Any other fastening takes one on
+  // each side.
   claim @collars.size == @pairs.sum(pair => collars_needed(pair.fastenings))
   claim every collar in @collars {
     collar.is_between_twins() or any image in @collars { is_mirror_image(collar, image) }
   }
+  claim every collar in @collars { joins_only_twins_across_member(collar) }
   // No scroll overlaps the frame, a rail, an upright, the centre line or another scroll.
   claim every scroll in @scrolls { is_inside(scroll, @frame, @bar) }
   claim every scroll in @scrolls { is_clear_of_members(scroll, @frame, @bar) }
@@ -109,6 +111,11 @@ fn Collar.meeting(self, index: Int) -> Collar {
 
 spec fn is_mirror_image(a: Collar, b: Collar) -> Bool {
   identical(b.at, mirror(a.at)) and identical(b.across, mirror(a.across))
+}
+
+spec fn joins_only_twins_across_member(collar: Collar) -> Bool {
+  member = collar.member else return true
+  collar.other is none or collar.is_between_twins() and member.is_middle_upright()
 }
 
 fn Collar.touches(self, frame: Frame, bar: Bar, scrolls: [Scroll]) -> Bool {
@@ -217,29 +224,36 @@ fn collars_clash(a: Collar, b: Collar, bar: Bar) -> Bool {
   a.any_centre(bar, p => b.any_centre(bar, q => distance(p, q) < 2.0 * collar_radius(bar)))
 }
 
-// Whether the frame or a member is in the way of a collar that doesn't hold it.
-fn is_framing_in_way(frame: Frame, collar: Collar, bar: Bar) -> Bool {
-  others = frame.members().filter(member => collar.member != member)
-  collar.any_centre(bar, p => {
-    not collar.is_on_frame() and frame.clearance(p) < collar_radius(bar)
-      or others.any(member => member.clearance(p) < collar_radius(bar))
-  })
+fn is_frame_in_way(frame: Frame, collar: Collar, bar: Bar) -> Bool {
+  collar.any_centre(bar, p => frame.clearance(p) < collar_radius(bar))
+}
+
+fn is_member_in_way(member: Member, collar: Collar, bar: Bar) -> Bool {
+  collar.any_centre(bar, p => member.clearance(p) < collar_radius(bar))
 }
 
 spec fn Collar.is_clear_of_iron(self, frame: Frame, bar: Bar, scrolls: [Scroll]) -> Bool {
-  not is_framing_in_way(frame, self, bar) and every index, scroll in scrolls {
-    if @holds(index) {
-      not catches_tip(scroll, @meeting(index), bar)
-    } else {
-      not is_in_way(scroll, self, bar)
+  (@other is none and @member is none or not is_frame_in_way(frame, self, bar))
+    and (every member in frame.members() {
+      @member == member or not is_member_in_way(member, self, bar)
+    })
+    and every index, scroll in scrolls {
+      if @holds(index) {
+        not catches_tip(scroll, @meeting(index), bar)
+      } else {
+        not is_in_way(scroll, self, bar)
+      }
     }
-  }
 }
 
 fn Collar.has_room(self, frame: Frame, bar: Bar, scrolls: [Scroll]) -> Bool {
   claim result == @is_clear_of_iron(frame, bar, scrolls)
 
-  if is_framing_in_way(frame, self, bar) { return false }
+  if not @is_on_frame() and is_frame_in_way(frame, self, bar) { return false }
+  for member in frame.members() {
+    if @member != member and is_member_in_way(member, self, bar) { return false }
+  }
+
   for index, scroll in scrolls {
     is_blocked = if @holds(index) {
       catches_tip(scroll, @meeting(index), bar)
@@ -268,9 +282,15 @@ fn broken_rule(
       is_inside(scrolls[i], frame, bar)
         and is_clear_of_members(scrolls[i], frame, bar)
         and every j in 0..i { not scrolls[i].overlaps(scrolls[j], bar) }
-        and hangs_on_two(i, scrolls[i].form, collars)
-        and collars.any(collar => collar.anchors(i))
     }
+  }
+
+  claim if result is none {
+    every i in scrolls.size - 2..scrolls.size { hangs_on_two(i, scrolls[i].form, collars) }
+  }
+
+  claim if result is none {
+    every i in scrolls.size - 2..scrolls.size { collars.any(collar => collar.anchors(i)) }
   }
 
   claim if result is none {
@@ -339,7 +359,11 @@ pub fn Gate.add(edit self, pair: Pair) -> Refusal? {
 }
 
 pub spec fn collars_needed(fastenings: [Fastening]) -> Int {
-  fastenings.sum(fastening => if fastening.is_shared() { 1 } else { 2 })
+  fastenings.sum(fastening => match fastening.support {
+    :twin => 1
+    :member(member) if member.is_middle_upright() => 1
+    else => 2
+  })
 }
 
 // Returns the collars of both scrolls, given the right one's place among the gate's scrolls.
@@ -347,6 +371,7 @@ fn Pair.collars(self, right: Size) -> List<Collar> {
   proved require right % 2 == 0
 
   claim result.size == collars_needed(@fastenings)
+  claim every collar in result { joins_only_twins_across_member(collar) }
   claim every collar in result {
     collar.is_between_twins() or any image in result { is_mirror_image(collar, image) }
   }
