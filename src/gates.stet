@@ -310,6 +310,12 @@ fn broken_rule(
   right = scrolls.size - 2
   added = collars[first..]
   for i in right..scrolls.size {
+    invariant every done in right..i {
+      is_inside(scrolls[done], frame, bar)
+        and is_clear_of_members(scrolls[done], frame, bar)
+        and every j in 0..done { not scrolls[done].overlaps(scrolls[j], bar) }
+    }
+
     if not is_inside(scrolls[i], frame, bar) { return :out_of_bounds }
     if not is_clear_of_members(scrolls[i], frame, bar) { return :overlaps }
     if scrolls[..i].any(other => scrolls[i].overlaps(other, bar)) { return :overlaps }

@@ -26,6 +26,8 @@ pub fn Fault.message(self) -> Text {
 }
 
 fn upright_fault(frame: Frame, upright: Upright) -> Fault? {
+  claim (result is none) == stands_in(frame, upright)
+
   Upright { x, low, high } = upright
   outer_face = 2 * x + frame.upright_size  // in half millimetres
   if outer_face >= frame.width { return :upright_meets_side(upright) }
@@ -50,6 +52,8 @@ fn uprights_meet(a: Upright, b: Upright, size: Int) -> Bool {
 }
 
 pub fn fault_in(frame: Frame) -> Fault? {
+  claim (result is none) == (rails_fit(frame) and uprights_fit(frame))
+
   for i, y in frame.rails {
     if 2 * min(y, frame.height - y) <= frame.rail_size { return :rail_meets_frame(y) }
     for other in frame.rails[..i] {
@@ -57,12 +61,66 @@ pub fn fault_in(frame: Frame) -> Fault? {
     }
   }
 
+  prove rails_fit(frame)
   for i, upright in frame.uprights {
+    invariant every k in 0..i { stands_in(frame, frame.uprights[k]) }
+    invariant every k in 0..i {
+      every j in 0..k { are_apart(frame, frame.uprights[j], frame.uprights[k]) }
+    }
+
     if upright_fault(frame, upright) is some(fault) { return fault }
-    for other in frame.uprights[..i] {
+    for j, other in frame.uprights[..i] {
+      invariant every k in 0..j { are_apart(frame, frame.uprights[k], upright) }
+
+      proof ends_keep_their_order(frame, other, upright)
+      proof ends_keep_their_order(frame, upright, other)
       if uprights_meet(other, upright, frame.upright_size) { return :uprights_meet(other, upright) }
     }
   }
 
   none
+}
+
+// These give the rules by where the faces of the iron are, in half millimetres.
+spec fn rails_fit(frame: Frame) -> Bool {
+  size = frame.rail_size
+  every i, y in frame.rails {
+    0 < 2 * y - size
+      and 2 * y + size < 2 * frame.height
+      and every j in 0..i { 2 * frame.rails[j] + size < 2 * y - size }
+  }
+}
+
+spec fn uprights_fit(frame: Frame) -> Bool {
+  every i, upright in frame.uprights {
+    stands_in(frame, upright) and every j in 0..i { are_apart(frame, frame.uprights[j], upright) }
+  }
+}
+
+spec fn stands_in(frame: Frame, upright: Upright) -> Bool {
+  Upright { x, low, high } = upright
+  (inner, outer) = (2 * x - frame.upright_size, 2 * x + frame.upright_size)
+  (x == 0 or inner > 0)
+    and outer < frame.width
+    and low < high
+    and (low == 0
+      or frame.rails.has(low) and frame.side_of(outer, 2 * low + frame.rail_size) is not :outside)
+    and (high == frame.height
+      or frame.rails.has(high) and frame.side_of(outer, 2 * high - frame.rail_size) is not :outside)
+}
+
+spec fn are_apart(frame: Frame, inner: Upright, outer: Upright) -> Bool {
+  2 * inner.x + frame.upright_size < 2 * outer.x - frame.upright_size
+    or is_below(frame, inner, outer)
+    or is_below(frame, outer, inner)
+}
+
+spec fn is_below(frame: Frame, a: Upright, b: Upright) -> Bool {
+  frame.ends_of(a).1 < frame.ends_of(b).0
+}
+
+proof fn ends_keep_their_order(frame: Frame, a: Upright, b: Upright) {
+  claim if rails_fit(frame) and stands_in(frame, a) and stands_in(frame, b) {
+    is_below(frame, a, b) == (a.high <= b.low)
+  }
 }
