@@ -243,6 +243,7 @@ fn best_draft(order: Order) -> Draft {
   var best = draft(order, edit rng)
   spec var kept_at = 0
   for _ in 1..order.drafts {
+    // These say what `kept_at` is: the place of the best draft, which beats all before it.
     invariant 0 <= kept_at < draft.calls.size
     invariant draft.calls[kept_at].result is some(same) and identical(same, best)
     invariant every earlier in draft.calls[..kept_at] {

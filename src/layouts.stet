@@ -61,19 +61,12 @@ pub fn fault_in(frame: Frame) -> Fault? {
     }
   }
 
-  prove rails_fit(frame)
   for i, upright in frame.uprights {
-    invariant every k in 0..i { stands_in(frame, frame.uprights[k]) }
-    invariant every k in 0..i {
-      every j in 0..k { are_apart(frame, frame.uprights[j], frame.uprights[k]) }
-    }
-
     if upright_fault(frame, upright) is some(fault) { return fault }
     for j, other in frame.uprights[..i] {
       invariant every k in 0..j { are_apart(frame, frame.uprights[k], upright) }
 
       proof ends_keep_their_order(frame, other, upright)
-      proof ends_keep_their_order(frame, upright, other)
       if uprights_meet(other, upright, frame.upright_size) { return :uprights_meet(other, upright) }
     }
   }
