@@ -1,6 +1,6 @@
 # Scrollwork for a gate
 
-Fits a smith's C and S scrolls into a gate's frame. It slides and turns mirrored pairs until they rest on the frame or on earlier scrolls, working on the widest opening first. It saves an SVG with a collar at every fastening, and prints the bars to cut.
+Fits a smith's C and S scrolls into a gate's frame. It slides and turns mirrored pairs until they rest on the frame, on its rails and uprights or on earlier scrolls, working on the widest opening first. It saves an SVG with a collar at every fastening, and prints the bars to cut.
 
     stet build
     tmp/main --width 900 --height 1400 --arch 250 --gap 100 -o tmp/gate.svg C300 S360 C180 C110
@@ -26,6 +26,10 @@ All lengths are in millimetres. A bar's length is measured along its middle and 
 | `C300`, `S360`, … | Each form: its shape, and the scroll's overall length, which has to be at least 15 times the bar |
 | `--width`, `--height` | The inside of the frame |
 | `--arch` | How much of the height is a round arch, up to half the width (0 by default) |
+| `--rail Y` | A level rail, Y above the inside bottom, which ends at the sides or the arch |
+| `--upright X` | A pair of uprights, X either side of the centre line, from the bottom to the top or the arch. 0 gives a single one |
+| `--upright X:LOW-HIGH` | Shorter ones. LOW is 0 or a rail's Y, and HIGH is a higher rail's Y or the frame's height |
+| `--rail-size`, `--upright-size` | Their thicknesses from the front, from 1 to 100 (20 and 12) |
 | `--gap` | The widest ball that may pass through, anywhere in the gate (100) |
 | `--bar` | The bar's thickness, seen from the front (6) |
 | `--seed` | Another design from the same forms (1) |
@@ -38,24 +42,43 @@ If no draft closes every gap, it keeps the one whose widest gap is least, then t
 
 A garden gate takes about a second for each draft, and a 10 m square of 3,000 scrolls about a minute and a half.
 
-It exits with 0 once there's a drawing, even one with marked gaps, with 1 if it could fasten no scroll, with 2 for a wrong option, and with 3 if the drawing or the list couldn't be written.
+It exits with 0 once there's a drawing, even one with marked gaps, with 1 if there's a gap over the limit and it could fasten no scroll anywhere, with 2 for a wrong option, and with 3 if the drawing or the list couldn't be written.
+
+## Rails and uprights
+
+Adding `--rail 450 --upright 0` to the gate above gives it a lock rail and a middle upright, and its list ends:
+
+```
+Rail at 450: 1 x 900 mm, 20 mm thick
+Upright at 0, from 0 to 1400: 1 x 1400 mm, 12 mm thick
+
+Collars: 131 (28 to the frame, 21 to rails and uprights, 82 between scrolls)
+Gaps over 100 mm: none
+```
+
+Give as many as you like, in any order. Positions are whole millimetres, to the middle of the iron. A short upright stops at the near faces of its rails, and passes through any between. A length is the piece's greatest within the frame, rounded up, with nothing for tenons.
+
+A rail mustn't touch the bottom, the top or another rail. An upright mustn't touch a side, another upright or its own mirror image, and an end has to sit wholly on its rail.
+
+The scrolls fill the panels that are left, and a panel that takes none has its gaps marked. A collar goes right round a rail or an upright, so it needs room in the next panel too. Where twins touch a middle upright, one collar goes round all three bars.
 
 ## How sure it is
 
 **Checked as each pair is added, and proved to stay true** of every scroll and collar in both halves, whatever is added later (src/gates.stet):
-- No scroll overlaps the frame or another scroll.
+- No scroll overlaps the frame, a rail, an upright or another scroll.
 - The iron touches at every collar, and each scroll has two collars that are at least a third of its size apart.
-- Every collar has room. It's clear of the other collars, of the iron that it doesn't hold, and of the tips of the curls that it does.
-- A chain of collars leads from each scroll to the frame.
+- Every collar has room. It's clear of the other collars, of the iron that it doesn't hold, and of the tips of the curls that it does. One round a rail or an upright is measured on both sides of it.
+- A chain of collars leads from each scroll to the frame, or to one of its rails or uprights.
 
-These proofs take the measurements on trust. The floating-point geometry, such as the distance between two arcs or the room that a collar takes, is only tested. So is that the gate accepts a good pair, that a collar points across its bars, and that they run right through it.
+These proofs take the measurements on trust. The floating-point geometry, such as the distance between two arcs, the place of a rail's faces or the room that a collar takes, is only tested. So is that the gate accepts a good pair, that a collar points across its bars, and that they run right through it.
 
 **Proved:**
-- Each scroll is paired with its mirror image. Where twins are fastened to each other, they share one collar on the centre line. Any other fastening takes two collars, which mirror each other in place and direction. Reflecting a point or a scroll is only tested.
-- A design has the frame and the bar that were ordered, and each scroll is named for one of the smith's forms. That it's bent to that shape and size is only tested.
+- Each scroll is paired with its mirror image. Where twins are fastened to each other, they share one collar on the centre line, and so they do round a middle upright. No other collar holds three bars. Any other fastening takes two collars, which mirror each other in place and direction. Reflecting a point or a scroll is only tested.
+- Rails and uprights are refused just when they break the rules above for where they may go. Whether an end's corner is inside the arch is only tested.
+- A design has the frame, the rails, the uprights and the bar that were ordered, and each scroll is named for one of the smith's forms. That it's bent to that shape and size is only tested.
 - The list has one row for each form and length, which counts just the scrolls that have them, and no scroll is left out. Measuring a scroll's length, and printing the rows and totals, are only tested.
 - One collar shape is made for each of the gate's collars. Writing the shapes into the SVG is only tested.
-- No part of the frame is skipped in looking for gaps. Every ball over the limit that's centred on a 0.05 mm grid, and its mirror image, is inside a mark that's at least as wide, with room for the centres between the grid's points. Every mark is a gap that was measured as over the limit, or the image of one, and the marks mirror each other. This takes on trust that a ball gains no more room than the distance that it moves, which lets one measurement clear a whole patch. That's only tested, as are measuring a gap to within 0.1 mm, that the left half's gaps are the same as the right's, and that an opening gets one mark if one covers it.
+- No part of the frame is skipped in looking for gaps. Every ball over the limit that's centred on a 0.05 mm grid, and its mirror image, is inside a mark that's at least as wide, with room for the centres between the grid's points. Every mark is a gap that was measured as over the limit, or the image of one, and the marks mirror each other. This takes on trust that a ball gains no more room than the distance that it moves, and is no wider than its panel, which lets one measurement clear a whole patch. That's only tested, as are measuring a gap to within 0.1 mm, that the left half's gaps are the same as the right's, and that an opening gets one mark if one covers it.
 - The search goes on just until a draft has no gap over the limit or the drafts run out. No draft that it tried is better, by the order above, than the one that it keeps, and that one is better than all before it. It only keeps an empty draft if all of them were empty. On the same trust, the gap that drafts are compared by is their widest mark. Printing that in the list is only tested.
 
-**Only tested:** the drawing, the list's text, the options, and how well the search fills a frame. src/inspection.tests reads saved drawings back, and measures them with none of the program's geometry. It looks at the view and the frame, at each scroll's thickness, shape and size, at overlaps and symmetry, at whether each collar goes round its bars, and at every line of the list. It also rolls a ball over the whole gate, to check the gaps and their marks to within 0.1 mm.
+**Only tested:** the drawing, the list's text, the lengths of rails and uprights, the options, and how well the search fills a frame. src/inspection.tests reads saved drawings back, and measures them with none of the program's geometry. It looks at the view, the frame, the rails and the uprights, at each scroll's thickness, shape and size, at overlaps and symmetry, at whether each collar goes round its bars and has room, and at every line of the list. It also rolls a ball over the whole gate, to check the gaps and their marks to within 0.1 mm.
