@@ -329,7 +329,10 @@ fn broken_rule(
 
   for i in first..collars.size {
     // Without this, the proof takes a long search.
-    invariant every done in first..i { collars[done].is_clear_of_iron(frame, bar, scrolls) }
+    invariant every done in first..i {
+      collars[done].is_clear_of_iron(frame, bar, scrolls)
+        and every j in 0..done { not collars_clash(collars[done], collars[j], bar) }
+    }
 
     if not collars[i].has_room(frame, bar, scrolls) { return :no_room_for_collar }
     if collars[..i].any(other => collars_clash(collars[i], other, bar)) {
