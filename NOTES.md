@@ -1,7 +1,7 @@
 # Notes
 
 ## Open questions
-None.
+- What should `--omit` do when other scrolls hang on the chosen pair? Leaving it out could break rule 2 or 3 below, and the ticket doesn't say. For now that's an `--omit` that can't be carried out: it exits with 2, and says which scroll would be loose, so that the smith can point at that one too. The other way would be to leave out the loose scrolls as well, unasked.
 
 ## Rules that must always hold
 1. Scrolls may touch, but never overlap each other, the frame, a rail or an upright.
@@ -13,7 +13,8 @@ None.
 7. Every collar goes round the bars that it holds, which run right through it, and has room in the finished gate, on both sides of any rail or upright. It holds two bars, or three where twins meet a middle upright.
 8. The drawing shows the whole gate, with the scrolls, rails and uprights at their true thickness, and none of them poking out beyond the frame.
 9. If the list says none, no ball more than 0.1 mm over the limit passes anywhere in the gate.
-10. No draft that was tried is better than the one that's kept. A draft with scrolls is better than an empty one. Then the better is the one whose widest gap, as listed, is less, then the one with fewer marks, and then the earlier.
+10. No draft that was tried is better than the one that's kept. A draft with scrolls is better than an empty one. Then the better is the one whose widest gap, as listed, is less, then the one with fewer marks, and then the earlier. Drafts are compared before anything is left out.
+11. With `--omit`, every scroll and collar that's drawn is exactly where it is without it, and the list's count of scrolls left out is how many fewer the drawing has.
 
 ## Other rules
 - A gap is the diameter of the ball that passes through the gate, and collars don't count toward closing it. A ball of exactly the limit isn't over it.
@@ -31,5 +32,7 @@ None.
 - A scroll is only added if it narrows a gap that's over the limit. So a frame with no such gap stays empty, and a form may go unused.
 - The search works to the same measure as the marks, and only stops drafting early if no gap over the limit is left.
 - An opening that one mark covers gets one mark. Where the widest ball passes at several places, the mark goes on the centre line if it can, and as near the opening's middle as it can. That middle is only found roughly, so an opening that a perfectly placed mark would barely cover may get a second. The list counts marks, and a long opening may have several. The marks mirror each other. Their diameters, and the list's widest gap, are rounded up to whole millimetres, unless they're within 0.01 mm of the one below.
+- Rules 2 and 3 are judged once all the chosen pairs are out. Every collar that's left counts, whichever of its scrolls was placed first.
+- A point of `--omit` that's badly written or outside the frame exits with 2, even in a job that would have exited with 1.
 - The order of the forms doesn't matter, and nor does naming one twice. An S scroll may be laid either face up.
 - The frame is drawn 2.5 bars thick, outside the given sizes, and the sharp corners of a frame that's all arch are drawn blunt. That affects no measurement.
