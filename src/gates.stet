@@ -1,4 +1,6 @@
 // A gate, and the rules that it keeps. The search only proposes pairs, and `Gate.add` decides.
+part links
+
 import ./arcs { Edge, Point, centre_line, distance, mirror }
 import ./frames { Frame }
 import ./members { Member }
@@ -67,8 +69,8 @@ pub type Gate {
   // The iron touches at every collar, and each scroll has two collars that are well apart.
   claim every collar in @collars { collar.touches(@frame, @bar, @scrolls) }
   claim every i, scroll in @scrolls { hangs_on_two(i, scroll.form, @collars) }
-  // Each scroll hangs on the frame, on a member, or on a scroll that was there before it.
-  claim every i in 0..@scrolls.size { @collars.any(collar => collar.anchors(i)) }
+  // A chain of collars leads from each scroll to the frame, or to a member.
+  claim every i in 0..@scrolls.size { reaches_frame(@collars, i) }
   // Each collar is clear of the other collars, of the iron that it doesn't hold, and of the tips of
   // the scrolls that it does. That's so on both sides of any member that it goes round.
   claim every i, collar in @collars {
@@ -410,19 +412,6 @@ fn Pair.collars(self, right: Size) -> List<Collar> {
   }
 
   collars
-}
-
-// Whether a chain of collars leads from the scroll at `index` to the frame, or to a member of it.
-pub spec fn reaches_frame(collars: [Collar], index: Int) -> Bool {
-  decreases index
-
-  index >= 0 and any collar in collars {
-    collar.member is not none and collar.holds(index)
-      or collar.scroll == index and match collar.other {
-        none => true
-        some(other) => other < index and reaches_frame(collars, other)
-      }
-  }
 }
 
 pub proof fn every_scroll_reaches_the_frame(gate: Gate) {
