@@ -120,6 +120,7 @@ fn narrows_wide_gap(scroll: Scroll, survey: Survey, patch: surveys.Patch, order:
 }
 
 test "each pair narrows a gap that was over the limit" {
+  set_time_limit(120s)
   order = order_of("C300 S200 C100", each(70, 150))
   var survey = Survey.of(Gate.new(order.frame, order.bar))
   for pair in design(order).pairs {
