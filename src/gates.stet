@@ -1,5 +1,5 @@
 // A gate, and the rules that it keeps. The search only proposes pairs, and `Gate.add` decides.
-part links
+part links, removal
 
 import ./arcs { Edge, Point, centre_line, distance, mirror }
 import ./frames { Frame }
