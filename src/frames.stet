@@ -6,6 +6,8 @@ import ./scrolls { Length }
 // A distance from the centre line or from the bottom.
 pub type Position = Int where 0 <= it <= 10_000
 
+pub fn position(digits: Str) -> Position? { Position.of(try digits.parse_digits(10)) }
+
 // A pair of uprights, or a single one if x is 0. `low` is 0 or a rail's height, and `high` is a
 // rail's or the frame's.
 pub data Upright { x: Position, low: Position, high: Position }

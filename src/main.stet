@@ -5,7 +5,7 @@ import system
 import ./cut_list
 import ./design { Drafts, Order }
 import ./drawing
-import ./frames { Frame, Position, Upright }
+import ./frames { Frame, Position, Upright, position }
 import ./gaps
 import ./layouts
 import ./members { Thickness }
@@ -55,8 +55,6 @@ UprightOption is FromText {
     UprightOption { x: try position(x), ends: (try position(low), try position(try high)) }
   }
 }
-
-fn position(digits: Str) -> Position? { Position.of(try digits.parse_digits(10)) }
 
 // The frame doesn't depend on the order of the rails and uprights, or on one being given twice.
 fn Options.frame(self) -> Frame {
