@@ -114,15 +114,16 @@ fn gap_line(marks: [Gap], limit: Length) -> Text {
   "Gaps over {limit} mm: {marks.size} marked, the widest {widest.width} mm"
 }
 
-pub fn text(gate: Gate, marks: [Gap], limit: Length) -> Text {
+pub fn text(gate: Gate, marks: [Gap], limit: Length, left_out: Int? = none) -> Text {
   frame = gate.frame
   arch: Text = if frame.rise > 0 { ", arch {frame.rise} mm" } else { "" }
+  last_line: Text = if left_out is some(count) { "Left out: {count} scrolls\n" } else { "" }
   """
     Frame {frame.width} x {frame.height} mm{arch}, bar {gate.bar} mm
 
     {bar_table(gate)}
     {member_lines(frame)}{collar_line(gate)}
     {gap_line(marks, limit)}
-
+    {last_line}
     """
 }

@@ -114,10 +114,10 @@ fn mark_shape(mark: Gap) -> Html {
     """
 }
 
-pub fn svg(gate: Gate, marks: [Gap], limit: Length) -> Text {
+pub fn svg(gate: Gate, marks: [Gap], limit: Length, left_out: Int? = none) -> Text {
   frame = gate.frame
   thickness = frame_thickness(gate.bar)
-  lines = cut_list.text(gate, marks, limit).lines().map(line => "{line}")
+  lines = cut_list.text(gate, marks, limit, left_out).lines().map(line => "{line}")
   font_size = F64(frame.width + frame.height) / 110.0
   line_height = 1.4 * font_size
   margin = thickness + 2.5 * font_size

@@ -9,6 +9,7 @@ import ./frames { Frame, Position, Upright, position }
 import ./gaps
 import ./layouts
 import ./members { Thickness }
+import ./omissions { Spot }
 import ./scrolls { Bar, Form, Length }
 
 // Fits mirrored pairs of iron scrolls into a gate's frame, saves a drawing, and prints the bars to
@@ -26,6 +27,7 @@ data Options {
   bar: Bar = 6.0,                 // the thickness of the scrolls' bar, seen from the front
   seed: Int = 1,                  // another number gives another design
   drafts: Drafts = 4,             // how many designs to try while gaps remain
+  spots: List<Spot>,              // leave out the pair of scrolls that's nearest this point
   out: cli.File,                  // where to save the SVG
 }
   where 0 <= arch <= height and arch <= width / 2,
@@ -34,7 +36,11 @@ data Options {
 type Forms = List<Form> where it.size > 0
 
 Options is cli.Cli {
-  forms as "SCROLL", rails as "--rail Y", uprights as "--upright X", out as "-o --out"
+  forms as "SCROLL",
+  rails as "--rail Y",
+  uprights as "--upright X",
+  spots as "--omit X,Y",
+  out as "-o --out"
 }
 
 // Without `ends`, an upright runs the whole height.
@@ -93,10 +99,14 @@ fn main() -> u8 {
     return io.report(2, "scrollwork: {system.unquoted_line(fault.message())}")
   }
 
+  if options.spots.first_where(spot => spot.is_outside(frame)) is some(stray) {
+    return io.report(2, "scrollwork: --omit {stray.x},{stray.y} is outside the frame")
+  }
+
   // The design doesn't depend on the order of the forms, or on one being named twice.
   var forms = options.forms.sorted_by(form => (form.size, Int(form.shape)))
   forms.dedup()
-  gate = design.design(Order {
+  var gate = design.design(Order {
     frame,
     bar: options.bar,
     forms,
@@ -105,16 +115,26 @@ fn main() -> u8 {
     drafts: options.drafts,
   })
 
-  marks = gaps.marks_for(gate, options.gap)
-  if gate.pairs.is_empty() and not marks.is_empty() {
+  if gate.pairs.is_empty() and gaps.widest_mark(gate, options.gap) > 0 {
     return io.report(1, "scrollwork: found no way to fasten a pair of these scrolls in this frame")
   }
 
-  io.save(options.out.path(), drawing.svg(gate, marks, options.gap)) catch e {
+  var left_out: Int? = none
+  if not options.spots.is_empty() {
+    rest = omissions.leave_out(gate, options.spots) catch fault {
+      return io.report(2, "scrollwork: {system.unquoted_line(fault.message())}")
+    }
+
+    left_out = gate.scrolls.size - rest.scrolls.size
+    gate = rest
+  }
+
+  marks = gaps.marks_for(gate, options.gap)
+  io.save(options.out.path(), drawing.svg(gate, marks, options.gap, left_out)) catch e {
     return io.report(3, "scrollwork: {e}")
   }
 
-  io.write_stdout(cut_list.text(gate, marks, options.gap)) catch e {
+  io.write_stdout(cut_list.text(gate, marks, options.gap, left_out)) catch e {
     return io.report(3, "scrollwork: the list was lost: {e}")
   }
 

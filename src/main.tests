@@ -251,6 +251,137 @@ test "a wrong rail or upright is refused, naming the option" with scenarios {
   })
 }
 
+const garden_gate = "--width 900 --height 1400 --arch 250 --gap 100 C300 S360 C180 C110"
+
+fn expect_list(order: Str, stdout: Str) {
+  with_tool(() => {
+    expect run_command("{order} -o gate.svg") == CommandResult { exit_code: 0, stdout }
+  })
+}
+
+test "a pair is left out, and the gaps are measured afresh" with scenarios {
+  set_time_limit(120s)
+  stdout = """
+    Frame 900 x 1400 mm, arch 250 mm, bar 6 mm
+
+    Scroll  Count  Each (mm)  Total (mm)
+    C300       12       1009       12108
+    S360       10        934        9340
+    C180        4        597        2388
+    C110       32        357       11424
+    All        58                  35260
+
+    Collars: 161 (34 to the frame, 127 between scrolls)
+    Gaps over 100 mm: 2 marked, the widest 105 mm
+    Left out: 2 scrolls
+
+    """
+  expect_list("{garden_gate} --omit 370,1000", stdout)
+}
+
+test "leaving out a pair needn't open a gap" with scenarios {
+  set_time_limit(120s)
+  stdout = """
+    Frame 900 x 1400 mm, arch 250 mm, bar 6 mm
+
+    Scroll  Count  Each (mm)  Total (mm)
+    C300       12       1009       12108
+    S360       10        934        9340
+    C180        4        597        2388
+    C110       32        357       11424
+    All        58                  35260
+
+    Collars: 159 (36 to the frame, 123 between scrolls)
+    Gaps over 100 mm: none
+    Left out: 2 scrolls
+
+    """
+  expect_list("{garden_gate} --omit 290,500", stdout)
+}
+
+test "two points that choose the same pair leave it out once" with scenarios {
+  set_time_limit(120s)
+  stdout = """
+    Frame 900 x 1400 mm, arch 250 mm, bar 6 mm
+
+    Scroll  Count  Each (mm)  Total (mm)
+    C300       12       1009       12108
+    S360       10        934        9340
+    C180        4        597        2388
+    C110       30        357       10710
+    All        56                  34546
+
+    Collars: 155 (30 to the frame, 125 between scrolls)
+    Gaps over 100 mm: 4 marked, the widest 124 mm
+    Left out: 4 scrolls
+
+    """
+  expect_list("{garden_gate} --omit 370,1220 --omit 370,1000 --omit 365,1222", stdout)
+}
+
+test "a pair is left out of a gate with a rail and an upright" with scenarios {
+  set_time_limit(120s)
+  stdout = """
+    Frame 900 x 1400 mm, arch 250 mm, bar 6 mm
+
+    Scroll  Count  Each (mm)  Total (mm)
+    C300       14       1009       14126
+    S360        8        934        7472
+    C180        2        597        1194
+    C110       22        357        7854
+    All        46                  30646
+
+    Rail at 450: 1 x 900 mm, 20 mm thick
+    Upright at 0, from 0 to 1400: 1 x 1400 mm, 12 mm thick
+
+    Collars: 126 (28 to the frame, 20 to rails and uprights, 78 between scrolls)
+    Gaps over 100 mm: 2 marked, the widest 105 mm
+    Left out: 2 scrolls
+
+    """
+  expect_list("{garden_gate} --rail 450 --upright 0 --omit 80,610", stdout)
+}
+
+test "every scroll may be left out, by a point on the frame's edge" with scenarios {
+  stdout = """
+    Frame 150 x 150 mm, bar 6 mm
+
+    Scroll  Count  Each (mm)  Total (mm)
+    All         0                      0
+
+    Collars: 0 (0 to the frame, 0 between scrolls)
+    Gaps over 100 mm: 1 marked, the widest 150 mm
+    Left out: 2 scrolls
+
+    """
+  expect_list("--width 150 --height 150 C110 --omit 75,0", stdout)
+}
+
+test "an --omit that can't be carried out is refused, and nothing is saved" with scenarios {
+  with_tool(() => {
+    for (order, reason) in [
+      ("{garden_gate} --omit 400,1300", "--omit 400,1300 is outside the frame"),
+      ("{garden_gate} --omit 370,1000 --omit 451,0", "--omit 451,0 is outside the frame"),
+      ("{garden_gate} --omit 370", "--omit must be X,Y"),
+      ("{garden_gate} --omit -370,1000", "--omit must be X,Y"),
+      ("{garden_gate} --omit 0,9223372036854775807", "--omit must be X,Y"),
+      ("--width 100 --height 100 C110 --omit 20,50", "--omit has nothing to leave out"),
+    ] {
+      refused = run_command("{order} -o gate.svg")
+      expect refused.exit_code == 2 and refused.stdout == "" and refused.stderr.contains(reason)
+    }
+
+    expect read_file("gate.svg") == "old"
+  })
+}
+
+test "a job where no scroll fits still exits with 1, if its points are good" with scenarios {
+  with_tool(() => {
+    expect run("C900 --omit 250,500") == run("C900")
+    expect run("C900 --omit 250,501").exit_code == 2
+  })
+}
+
 fn make_and_inspect(job: Job) {
   var frame = "--width {job.width} --height {job.height} --arch {job.arch}"
   frame.add(" --rail-size {job.rail_size} --upright-size {job.upright_size}")
