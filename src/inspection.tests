@@ -15,6 +15,7 @@ pub data Job {
   rail_size: Int = 20,
   uprights: List<(Int, Int, Int)> = [],
   upright_size: Int = 12,
+  left_out: Int = 0,
 }
 
 // Where a rail or an upright should be, before the frame cuts it, and how its line should begin.
@@ -69,6 +70,10 @@ fn is_pale(colour: Str) -> Bool { channels(colour).all(level => level > 220) }
 
 fn Iron.size(self) -> F64 { number(@name[1..]) }
 fn Iron.is_within(self, p: Dot, range: F64) -> Bool { @dots.any(dot => apart(dot, p) <= range) }
+
+fn Iron.distance_to(self, p: Dot) -> F64 {
+  @dots.map(dot => apart(dot, p)).min() else panic("a bar has dots")
+}
 
 fn Iron.farthest_from(self, p: Dot) -> Dot {
   @dots.max_by(dot => (dot - p).length_squared()) else panic("a bar has dots")
@@ -148,6 +153,10 @@ fn Band.strip(self, strips: [Strip]) -> Strip? {
   strips.first_where(strip => strip.distance_to(@at) <= 0.1)
 }
 
+fn Band.is_anchor(self, job: Job, strips: [Strip]) -> Bool {
+  @is_on_frame(job) or @strip(strips) is not none
+}
+
 // Returns where scrolls should touch inside the band. Round a middle upright, that's on both faces.
 fn Band.touches(self, strips: [Strip]) -> List<Dot> {
   if @at.x == 0.0 and @strip(strips) is some(strip) {
@@ -212,14 +221,11 @@ fn expect_form(job: Job, iron: Iron) {
 fn expect_fastened(job: Job, irons: [Iron], strips: [Strip], bands: [Band]) {
   collars = bands.flat_map(band => band.touches(strips))
   collars_on = irons.map(iron => collars.filter(at => iron.is_within(at, job.bar / 2.0 + 0.1)))
-  var anchored = List<Dot>()
   for band in bands {
     touches = band.touches(strips)
-    is_anchor = band.is_on_frame(job) or band.strip(strips) is not none
-    if is_anchor { anchored.extend(touches) }
 
     // Two bars meet at each touch, and no other bar or collar is in its way.
-    scroll_count = if is_anchor { 1 } else { 2 }
+    scroll_count = if band.is_anchor(job, strips) { 1 } else { 2 }
     expect irons_within(irons, touches, 2.0 * job.bar).size == scroll_count * touches.size
     for at in touches {
       expect collars_on.count(own => own.has(at)) == scroll_count
@@ -228,16 +234,25 @@ fn expect_fastened(job: Job, irons: [Iron], strips: [Strip], bands: [Band]) {
     }
   }
 
+  expect are_held(job, irons, strips, bands)
+}
+
+// Whether each scroll has two separate collars, and a chain of them that leads to the frame.
+fn are_held(job: Job, irons: [Iron], strips: [Strip], bands: [Band]) -> Bool {
+  collars = bands.flat_map(band => band.touches(strips))
+  collars_on = irons.map(iron => collars.filter(at => iron.is_within(at, job.bar / 2.0 + 0.1)))
   for i, own in collars_on {
-    expect own.any(a => own.any(b => apart(a, b) >= irons[i].size() / 3.0))
+    if not own.any(a => own.any(b => apart(a, b) >= irons[i].size() / 3.0)) { return false }
   }
 
+  anchors = bands.filter(band => band.is_anchor(job, strips))
+  var anchored = anchors.flat_map(band => band.touches(strips))
   var loose = collars_on
   while loose.find_where(own => own.any(collar => anchored.has(collar))) is some(next) {
     anchored.append(loose.remove(next))
   }
 
-  expect loose.is_empty()
+  loose.is_empty()
 }
 
 // Expects the bar to pass once through the band, square to it, and returns how far along it passes.
@@ -343,7 +358,8 @@ fn expect_summary(job: Job, strips: [Strip], bands: [Band], marks: [(Dot, F64)],
     none => "none"
   }
 
-  expect list.ends_with("\nGaps over {job.gap} mm: {gaps}\n")
+  last: Text = if job.left_out == 0 { "" } else { "Left out: {job.left_out} scrolls\n" }
+  expect list.ends_with("\nGaps over {job.gap} mm: {gaps}\n{last}")
 }
 
 // A mark can be seen, and has its diameter written in it, unless its mirror image has that.
@@ -461,6 +477,40 @@ fn expect_caption(job: Job, picture: Picture, list: Str) {
     expect picture.shows(start, size / 2.0)
     expect picture.shows(start + vec2(0.6 * size * F64(row.text.size), 0.0), size / 2.0)
     above = start.y
+  }
+}
+
+// The scrolls and the collars of a drawing, just as they're written.
+pub data Ironwork { scrolls: List<Element>, collars: List<Element> }
+
+pub fn read_ironwork(source: Str) -> Ironwork {
+  picture = read_picture(source)
+  Ironwork { scrolls: of_class(picture, "scroll"), collars: of_class(picture, "collar") }
+}
+
+// Rubs out the scroll that's nearest each point, with its twin and their collars, as the smith
+// would. Returns none if that leaves a scroll loose.
+pub fn Ironwork.rubbed_out(self, job: Job, points: [(Int, Int)]) -> Ironwork? {
+  (irons, strips) = (@scrolls.map(element => read_iron(element, job.bar)), job.strips())
+  var gone = List<Iron>()
+  for (x, y) in points {
+    for side in [1.0, -1.0] {
+      p = vec2(side * F64(x), -F64(y))
+      half = irons.filter(iron => side * iron.dots[0].x > 0.0)
+      gone.push(half.min_by(iron => iron.distance_to(p)) else panic("it has no scrolls"))
+    }
+  }
+
+  scrolls = @scrolls.filter(element => not gone.has(read_iron(element, job.bar)))
+  collars = @collars.filter(
+    element => irons_within(gone, read_band(element).touches(strips), job.bar / 2.0 + 0.1)
+      .is_empty()
+  )
+  left = irons.filter(iron => not gone.has(iron))
+  if are_held(job, left, strips, collars.map(read_band)) {
+    Ironwork { scrolls, collars }
+  } else {
+    none
   }
 }
 

@@ -2,7 +2,7 @@
 import random
 import server/scenarios { CommandResult, read_file, run_command }
 import ./fixtures
-import ./inspection { Job, inspect }
+import ./inspection { Job, inspect, read_ironwork }
 
 fn with_tool(scene: fn()) {
   scenarios.run(main, autostart: false, files: [("gate.svg", "old")], scene)
@@ -382,12 +382,16 @@ test "a job where no scroll fits still exits with 1, if its points are good" wit
   })
 }
 
-fn make_and_inspect(job: Job) {
+fn make(job: Job, rest: Str = "") -> CommandResult {
   var frame = "--width {job.width} --height {job.height} --arch {job.arch}"
   frame.add(" --rail-size {job.rail_size} --upright-size {job.upright_size}")
   for y in job.rails { frame.add(" --rail {y}") }
   for (x, low, high) in job.uprights { frame.add(" --upright {x}:{low}-{high}") }
-  done = run_command("{frame} --bar {job.bar} --gap {job.gap} --drafts 1 -o gate.svg {job.sizes}")
+  run_command("{frame} --bar {job.bar} --gap {job.gap} --drafts 1 -o gate.svg {job.sizes}{rest}")
+}
+
+fn make_and_inspect(job: Job) {
+  done = make(job)
   expect done.exit_code == 0
   inspect(job, read_file("gate.svg") else panic("it was saved"), done.stdout)
 }
@@ -506,4 +510,53 @@ test "the drawing of a random job with rails and uprights keeps every rule" with
   }
 
   with_tool(() => make_and_inspect(job))
+}
+
+// Expects --omit to draw just what rubbing out would leave, or to refuse if that's loose. Returns
+// the reason for a refusal.
+fn omit_and_inspect(job: Job, points: [(Int, Int)]) -> Text {
+  expect make(job).exit_code == 0
+  before = read_file("gate.svg") else panic("it was saved")
+  done = make(job, points.map(((x, y)) => " --omit {x},{y}").join(""))
+  after = read_file("gate.svg") else panic("it was saved")
+
+  whole = read_ironwork(before)
+  if whole.rubbed_out(job, points) is some(rest) {
+    expect done.exit_code == 0 and read_ironwork(after) == rest
+    inspect(Job { ..job, left_out: whole.scrolls.size - rest.scrolls.size }, after, done.stdout)
+  } else {
+    expect done.exit_code == 2 and done.stdout == "" and after == before
+    expect done.stderr.starts_with("scrollwork: --omit would leave the ")
+  }
+
+  done.stderr
+}
+
+test "a pair that another hangs on is only left out along with it" with scenarios {
+  set_time_limit(120s)
+  with_tool(() => {
+    expect omit_and_inspect(wicket, [(261, 638)])
+      == "scrollwork: --omit would leave the C100 at 215,596 without two separate fastenings\n"
+    expect omit_and_inspect(wicket, [(261, 638), (215, 596)]) == ""
+  })
+}
+
+test "a pair that's another's only link to the frame is only left out along with it"
+    with scenarios {
+  set_time_limit(120s)
+  job = Job { ..wicket, arch: 300 }
+  with_tool(() => {
+    expect omit_and_inspect(job, [(173, 290)])
+      == "scrollwork: --omit would leave the C100 at 17,450 without a link to the frame\n"
+    expect omit_and_inspect(job, [(173, 290), (118, 277), (17, 450), (134, 321), (78, 403)]) == ""
+  })
+}
+
+test "random points leave just what rubbing out would, or are refused if that's loose"
+    with scenarios {
+  set_time_limit(120s)
+  var rng = random.new(each(0..12))
+  job = [wicket, divided_jobs[0], divided_jobs[2]][rng.below(3)]
+  points = List.filled_by(rng.between(1, 2), _ => (rng.between(0, 300), rng.between(0, 700)))
+  with_tool(() => { _ = omit_and_inspect(job, points) })
 }
