@@ -1,7 +1,7 @@
 # Notes
 
 ## Open questions
-- What should `--omit` do when other scrolls hang on the chosen pair? Leaving it out could break rule 2 or 3 below, and the ticket doesn't say. For now that's an `--omit` that can't be carried out: it exits with 2, and says which scroll would be loose, so that the smith can point at that one too. The other way would be to leave out the loose scrolls as well, unasked.
+- What should `--omit` do when other scrolls hang on the chosen pair? Leaving it out could break rule 2 or 3 below, and the ticket doesn't say. For now that's an `--omit` that can't be carried out: it exits with 2, and says which scrolls would be loose, so that the smith can point at those too. It's common with the large scrolls, which the small ones hang on. The other way would be to leave out the loose scrolls as well, unasked.
 
 ## Rules that must always hold
 1. Scrolls may touch, but never overlap each other, the frame, a rail or an upright.

@@ -547,7 +547,11 @@ test "a pair that's another's only link to the frame is only left out along with
   job = Job { ..wicket, arch: 300 }
   with_tool(() => {
     expect omit_and_inspect(job, [(173, 290)])
-      == "scrollwork: --omit would leave the C100 at 17,450 without a link to the frame\n"
+      == "scrollwork: --omit would leave the C100 at 17,450 without a link to the frame, "
+        + "and the C100 at 118,277 without two separate fastenings, "
+        + "and the C100 at 134,321 without two separate fastenings\n"
+
+    // The last of these hangs on those three in its turn.
     expect omit_and_inspect(job, [(173, 290), (118, 277), (17, 450), (134, 321), (78, 403)]) == ""
   })
 }

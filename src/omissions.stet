@@ -23,22 +23,28 @@ fn Spot.point(self) -> Point { point(F64(@x), F64(@y)) }
 
 pub fn Spot.is_outside(self, frame: Frame) -> Bool { frame.side_of(2 * @x, 2 * @y) is :outside }
 
-pub type Fault = no_scrolls | loose(Loose)
+pub type Fault = no_scrolls | would_loosen(List<Loose>)
 
 pub fn Fault.message(self) -> Text {
   match self {
     :no_scrolls => "--omit has nothing to leave out, since this design needs no scrolls"
-    :loose(Loose { scroll, lack }) => {
-      missing = match lack {
-        :separate_fastenings => "two separate fastenings"
-        :link_to_frame => "a link to the frame"
-      }
-
-      // A tip is inside the curl, so the smith can give this point to leave that scroll out too.
-      tip = scroll.bar_ends()[0]
-      "--omit would leave the {scroll.form} at {tip.x.round()},{tip.y.round()} without {missing}"
+    :would_loosen(loose) => {
+      var phrases = loose.map(describe)
+      phrases.dedup()  // Twins are described alike.
+      "--omit would leave {phrases.join(", and ")}"
     }
   }
+}
+
+// A tip is inside its curl, so the smith can give this point to leave that pair out too.
+fn describe(loose: Loose) -> Text {
+  tip = loose.scroll.bar_ends()[0]
+  missing = match loose.lack {
+    :separate_fastenings => "two separate fastenings"
+    :link_to_frame => "a link to the frame"
+  }
+
+  "the {loose.scroll.form} at {tip.x.abs().round()},{tip.y.round()} without {missing}"
 }
 
 // Every scroll is of the same bar, so the nearest centre line has the nearest iron.
@@ -49,5 +55,5 @@ fn nearest_pair(gate: Gate, spot: Spot) -> Int {
 
 pub fn leave_out(gate: Gate, spots: [Spot]) -> Gate {
   chosen = spots.map(spot => nearest_pair(gate, spot))
-  gate.without(chosen) catch loose { fail Fault.loose(loose) }
+  gate.without(chosen) catch e { fail Fault.would_loosen(e.loose) }
 }

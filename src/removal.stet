@@ -6,6 +6,8 @@ pub data Loose { scroll: Scroll, lack: Lack }
 
 pub type Lack = separate_fastenings | link_to_frame
 
+pub data WouldLoosen { loose: List<Loose> }
+
 // Returns the gate without the pairs at these indexes and their collars.
 pub fn Gate.without(self, omitted: [Int]) -> Gate {
   kept = List.filled_by(@pairs.size, index => index).filter(index => not omitted.has(index))
@@ -17,7 +19,8 @@ pub fn Gate.without(self, omitted: [Int]) -> Gate {
     pairs.push(pair)
   }
 
-  if first_loose(scrolls, collars) is some(loose) { fail loose }
+  loose = loose_scrolls(scrolls, collars)
+  if not loose.is_empty() { fail WouldLoosen { loose } }
   Gate { frame: @frame, bar: @bar, pairs, scrolls, collars }
 }
 
@@ -31,15 +34,16 @@ fn Fastening.among(self, kept: [Int]) -> Fastening? {
   Fastening { ..self, support: :pair(try kept.find(index)) }
 }
 
-fn first_loose(scrolls: [Scroll], collars: [Collar]) -> Loose? {
+fn loose_scrolls(scrolls: [Scroll], collars: [Collar]) -> List<Loose> {
   linked = linked_scrolls(collars)
+  var loose = List<Loose>()
   for index, scroll in scrolls {
     if not has_separate_collars(index, scroll.form, collars) {
-      return Loose { scroll, lack: :separate_fastenings }
+      loose.push(Loose { scroll, lack: :separate_fastenings })
+    } else if not linked.has(index) {
+      loose.push(Loose { scroll, lack: :link_to_frame })
     }
-
-    if not linked.has(index) { return Loose { scroll, lack: :link_to_frame } }
   }
 
-  none
+  loose
 }

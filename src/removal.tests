@@ -20,19 +20,22 @@ test "a pair can't be taken out if another would swing on one collar, unless tha
   var backing = backing_pair(0.1)
   _ = backing.fastenings.remove(each(0, 1))
   gate = gate_of([level_pair(400.0), backing])
-  expect gate.without([0]) fails Loose { lack: :separate_fastenings, .. }
+  expect gate.without([0]) fails WouldLoosen {
+    loose: [Loose { lack: :separate_fastenings, .. }, _],
+  }
+
   expect gate.without([0, 1]) == empty_gate()
 }
 
 test "scrolls that are well fastened to each other are loose if none is on the frame" {
   gate = two_pair_gate()
   between = gate.collars.filter(collar => not collar.is_on_frame())
-  expect first_loose(gate.scrolls, between)
-    == Loose { scroll: gate.scrolls[0], lack: :link_to_frame }
+  expect loose_scrolls(gate.scrolls, between)
+    == gate.scrolls.map(scroll => Loose { scroll, lack: :link_to_frame })
 }
 
 test "a scroll may be held, and linked to the frame, by one that was placed after it" {
   gate = two_pair_gate()
   collars = gate.collars.filter(collar => not (collar.is_on_frame() and collar.scroll < 2))
-  expect collars.size == 6 and first_loose(gate.scrolls, collars) is none
+  expect collars.size == 6 and loose_scrolls(gate.scrolls, collars).is_empty()
 }
