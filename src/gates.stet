@@ -1,5 +1,5 @@
 // A gate, and the rules that it keeps. The search only proposes pairs, and `Gate.add` decides.
-part links, removal
+part links, removal, proofs/links, proofs/removal
 
 import ./arcs { Edge, Point, centre_line, distance, mirror }
 import ./frames { Frame }
@@ -52,6 +52,8 @@ pub type Gate {
   claim every i, pair in @pairs {
     identical(@scrolls[2 * i], pair.right) and identical(@scrolls[2 * i + 1], pair.right.mirrored())
   }
+  // The collars are those of the pairs' fastenings, in order.
+  claim identical(@collars, collars_of(@pairs))
   // Twins share a collar, on each other or round a middle upright. Any other fastening takes one on
   // each side.
   claim @collars.size == @pairs.sum(pair => collars_needed(pair.fastenings))
@@ -76,7 +78,9 @@ pub type Gate {
   claim every i, collar in @collars {
     every j in 0..i { not collars_clash(collar, @collars[j], @bar) }
   }
-  claim every collar in @collars { collar.is_clear_of_iron(@frame, @bar, @scrolls) }
+  claim if @frame.members() returns members {
+    every collar in @collars { collar.is_clear_of_iron(@frame, members, @bar, @scrolls) }
+  }
 
 pub fn Gate.new(frame: Frame, bar: Bar) -> Gate {
   Gate { frame, bar, pairs: [], scrolls: [], collars: [] }
@@ -234,11 +238,15 @@ fn is_member_in_way(member: Member, collar: Collar, bar: Bar) -> Bool {
   collar.any_centre(bar, p => member.clearance(p) < collar_radius(bar))
 }
 
-spec fn Collar.is_clear_of_iron(self, frame: Frame, bar: Bar, scrolls: [Scroll]) -> Bool {
+spec fn Collar.is_clear_of_iron(
+  self,
+  frame: Frame,
+  members: [Member],
+  bar: Bar,
+  scrolls: [Scroll],
+) -> Bool {
   (@other is none and @member is none or not is_frame_in_way(frame, self, bar))
-    and (every member in frame.members() {
-      @member == member or not is_member_in_way(member, self, bar)
-    })
+    and (every member in members { @member == member or not is_member_in_way(member, self, bar) })
     and every index, scroll in scrolls {
       if @holds(index) {
         not catches_tip(scroll, @meeting(index), bar)
@@ -249,7 +257,7 @@ spec fn Collar.is_clear_of_iron(self, frame: Frame, bar: Bar, scrolls: [Scroll])
 }
 
 fn Collar.has_room(self, frame: Frame, bar: Bar, scrolls: [Scroll]) -> Bool {
-  claim result == @is_clear_of_iron(frame, bar, scrolls)
+  claim result == @is_clear_of_iron(frame, frame.members(), bar, scrolls)
 
   if not @is_on_frame() and is_frame_in_way(frame, self, bar) { return false }
   for member in frame.members() {
@@ -298,7 +306,7 @@ fn broken_rule(
   claim if result is none {
     every i in first..collars.size {
       collars[i].touches(frame, bar, scrolls)
-        and collars[i].is_clear_of_iron(frame, bar, scrolls)
+        and collars[i].is_clear_of_iron(frame, frame.members(), bar, scrolls)
         and every j in 0..i { not collars_clash(collars[i], collars[j], bar) }
     }
   }
@@ -332,7 +340,7 @@ fn broken_rule(
   for i in first..collars.size {
     // Without this, the proof takes a long search.
     invariant every done in first..i {
-      collars[done].is_clear_of_iron(frame, bar, scrolls)
+      collars[done].is_clear_of_iron(frame, frame.members(), bar, scrolls)
         and every j in 0..done { not collars_clash(collars[done], collars[j], bar) }
     }
 
@@ -368,6 +376,8 @@ pub fn Gate.add(edit self, pair: Pair) -> Refusal? {
     return refusal
   }
 
+  proof anchored_pair_reaches_frame(old @collars, @collars, right)
+  proof collars_of_one_more(@pairs, pair)
   @pairs.push(pair)
   none
 }
@@ -384,6 +394,7 @@ pub spec fn collars_needed(fastenings: [Fastening]) -> Int {
 fn Pair.collars(self, right: Size) -> List<Collar> {
   proved require right % 2 == 0
 
+  claim identical(result, collars_for(@fastenings, right / 2))
   claim result.size == collars_needed(@fastenings)
   claim every collar in result { joins_only_twins_across_member(collar) }
   claim every collar in result {
@@ -391,7 +402,9 @@ fn Pair.collars(self, right: Size) -> List<Collar> {
   }
 
   var collars = List<Collar>()
-  for fastening in @fastenings {
+  for done, fastening in @fastenings {
+    invariant identical(collars, collars_for(@fastenings[..done], right / 2))
+
     Fastening { at, across, support } = fastening
     member: Member? = if support is :member(held) { held } else { none }
     other: Int? = match support {
