@@ -48,12 +48,44 @@ fn describe(loose: Loose) -> Text {
 }
 
 // Every scroll is of the same bar, so the nearest centre line has the nearest iron.
-fn nearest_pair(gate: Gate, spot: Spot) -> Int {
-  nearest = gate.scrolls.find_min_by(scroll => scroll.distance_to(spot.point()))
-  (nearest else fail Fault.no_scrolls) / 2
+fn nearest_scroll(gate: Gate, spot: Spot) -> Int? {
+  claim (result is none) == gate.scrolls.is_empty()
+
+  // No scroll is nearer, and none that's drawn earlier is as near.
+  claim if result is some(chosen) {
+    every i, scroll in gate.scrolls {
+      least = gate.scrolls[chosen].distance_to(spot.point())
+      not (scroll.distance_to(spot.point()) < least)
+        and (i >= chosen or scroll.distance_to(spot.point()) != least)
+    }
+  }
+
+  gate.scrolls.find_min_by(scroll => scroll.distance_to(spot.point()))
+}
+
+spec fn is_chosen(pair: Int, gate: Gate, spots: [Spot]) -> Bool {
+  any spot in spots {
+    nearest_scroll(gate, spot) is some(index) and index / 2 == pair
+  }
 }
 
 pub fn leave_out(gate: Gate, spots: [Spot]) -> Gate {
-  chosen = spots.map(spot => nearest_pair(gate, spot))
+  spec staying = range_list(0, gate.pairs.size).filter(pair => not is_chosen(pair, gate, spots))
+
+  // Just the pairs that are chosen in the whole design are left out, with their collars.
+  claim if succeeds { gates.are_scrolls_of(result.scrolls, gate.scrolls, staying) }
+  claim if succeeds {
+    identical(result.collars, gates.collars_among(gate.collars, staying))
+  }
+
+  claim succeeds
+    == ((spots.is_empty() or not gate.scrolls.is_empty()) and gate.holds_together(staying))
+
+  chosen = spots.map(spot => (nearest_scroll(gate, spot) else fail Fault.no_scrolls) / 2)
+  proof filter_same(
+    range_list(0, gate.pairs.size),
+    pair => not chosen.has(pair),
+    pair => not is_chosen(pair, gate, spots),
+  )
   gate.without(chosen) catch e { fail Fault.would_loosen(e.loose) }
 }
