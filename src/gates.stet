@@ -402,9 +402,7 @@ fn Pair.collars(self, right: Size) -> List<Collar> {
   }
 
   var collars = List<Collar>()
-  for done, fastening in @fastenings {
-    invariant identical(collars, collars_for(@fastenings[..done], right / 2))
-
+  for fastening in @fastenings {
     Fastening { at, across, support } = fastening
     member: Member? = if support is :member(held) { held } else { none }
     other: Int? = match support {

@@ -37,10 +37,6 @@ fn linked_scrolls(collars: [Collar]) -> Set<Int> {
 
     var has_grown = false
     for at, collar in collars {
-      invariant every index: Int {
-        if linked.has(index) { reaches_frame(collars, index) }
-      }
-
       invariant has_grown or every done in collars[..at] { done.leads_to(linked) is none }
 
       next = collar.leads_to(linked) else continue

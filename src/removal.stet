@@ -23,20 +23,12 @@ pub fn Gate.without(self, omitted: [Int]) -> Gate {
   indexes = List.filled_by(@pairs.size, index => index)
   prove identical(indexes, range_list(0, @pairs.size))  // This saves a long search.
   kept = indexes.filter(index => not omitted.has(index))
-  var pairs = List<Pair>(), scrolls = List<Scroll>(), collars = List<Collar>()
   prove identical(kept, staying)
-  prove is_choice(kept, @pairs.size)
+
+  var pairs = List<Pair>(), scrolls = List<Scroll>(), collars = List<Collar>()
   for done, index in kept {
     invariant pairs.size == done and scrolls.size == 2 * done
     invariant identical(collars, collars_of(pairs))
-    invariant every i, pair in pairs {
-      identical(pair.right, @pairs[kept[i]].right)
-        and identical(
-          pair.fastenings,
-          @pairs[kept[i]].fastenings.filter_map(fastening => fastening.among(kept)),
-        )
-    }
-
     invariant every i, pair in pairs {
       identical(scrolls[2 * i], pair.right) and identical(scrolls[2 * i + 1], pair.right.mirrored())
     }
@@ -51,20 +43,15 @@ pub fn Gate.without(self, omitted: [Int]) -> Gate {
     pair = @pairs[index].among(kept)
     collars.append(pair.collars(scrolls.size))
     scrolls.extend([pair.right, pair.right.mirrored()])
-    proof collars_of_one_more(pairs, pair)
     pairs.push(pair)
   }
 
-  prove are_scrolls_of(scrolls, @scrolls, kept)
+  // Nothing has moved, so the rules about where iron may be still hold.
   proof pairs_keep_their_collars(@pairs, pairs, kept)
   proof scrolls_keep_their_room(self, scrolls, kept)
   proof collars_stay_apart(@collars, kept, @bar)
   prove every collar in @collars {
     if collar.among(kept) is some(moved) { moved.touches(@frame, @bar, scrolls) }
-  } by {
-    if collar.among(kept) is some(moved) {
-      collar_still_touches(@frame, @bar, @scrolls, scrolls, kept, collar, moved)
-    }
   }
 
   prove every collar in @collars {

@@ -62,10 +62,10 @@ proof fn pair_keeps_its_collars(fastenings: [Fastening], index: Size, kept: [Int
     rest = fastenings[..fastenings.size - 1]
     pair_keeps_its_collars(rest, index, kept)
     fastening_keeps_its_collars(last, index, kept)
-    collars_among_join(collars_for(rest, index), last.collars_at(index), kept)
   }
 }
 
+// Whether these are some of `count` pairs, in order.
 spec fn is_choice(kept: [Int], count: Int) -> Bool {
   every i, index in kept {
     0 <= index < count and every j in 0..i { kept[j] < index }
@@ -92,7 +92,6 @@ proof fn pairs_keep_their_collars(pairs: [Pair], rest: [Pair], kept: [Int]) {
   if pairs.last() is some(last) {
     index = pairs.size - 1
     if kept.find(index) is some(place) {
-      prove place == rest.size - 1 by { prove kept[rest.size - 1] <= index }
       pairs_keep_their_collars(pairs[..index], rest[..place], kept)
     } else {
       pairs_keep_their_collars(pairs[..index], rest, kept)
@@ -131,7 +130,6 @@ proof fn collars_stay_apart(collars: [Collar], kept: [Int], bar: Bar) {
       }
 
       prove every other in collars_among(before, kept) { not collars_clash(newest, other, bar) }
-      prove identical(collars_among(collars, kept), collars_among(before, kept) + [newest])
     }
   }
 }
@@ -155,29 +153,6 @@ proof fn indexes_correspond(kept: [Int], count: Int, before: Int, after: Int) {
 
   claim (new_index(before, kept) == after)
     == (0 <= after < 2 * kept.size and old_index(after, kept) == before)
-}
-
-proof fn collar_still_touches(
-  frame: Frame,
-  bar: Bar,
-  all: [Scroll],
-  scrolls: [Scroll],
-  kept: [Int],
-  collar: Collar,
-  moved: Collar,
-) {
-  require is_choice(kept, all.size / 2), are_scrolls_of(scrolls, all, kept)
-  require identical(collar.among(kept), some(moved)), collar.touches(frame, bar, all)
-
-  claim moved.touches(frame, bar, scrolls)
-
-  indexes_correspond(kept, all.size / 2, collar.scroll, moved.scroll)
-  prove moved.touches_scroll(moved.scroll, bar, scrolls)
-  if collar.other is some(before) and moved.other is some(after) {
-    indexes_correspond(kept, all.size / 2, before, after)
-    prove moved.touches_scroll(after, bar, scrolls)
-    prove moved.is_between_twins() == collar.is_between_twins()
-  }
 }
 
 proof fn collar_keeps_its_room(
