@@ -34,6 +34,7 @@ All lengths are in millimetres. A bar's length is measured along its middle and 
 | `--bar` | The bar's thickness, seen from the front (6) |
 | `--seed` | Another design from the same forms (1) |
 | `--drafts` | How many designs to try while gaps remain (4) |
+| `--omit X,Y` | Leaving out the pair of scrolls that's nearest a point |
 | `-o` | Where to save the drawing |
 
 Gaps that it couldn't close are drawn as red circles, with their diameters. A form about as long as the gap limit usually closes them all. The measure may be out by 0.1 mm at most, so if the list says none, no ball more than 0.1 mm over the limit passes anywhere.
@@ -42,7 +43,7 @@ If no draft closes every gap, it keeps the one whose widest gap is least, then t
 
 A garden gate takes about a second for each draft, and a 10 m square of 3,000 scrolls about a minute and a half.
 
-It exits with 0 once there's a drawing, even one with marked gaps, with 1 if there's a gap over the limit and it could fasten no scroll anywhere, with 2 for a wrong option, and with 3 if the drawing or the list couldn't be written.
+It exits with 0 once there's a drawing, even one with marked gaps, with 1 if there's a gap over the limit and it could fasten no scroll anywhere, with 2 for a wrong option or an `--omit` that can't be carried out, and with 3 if the drawing or the list couldn't be written.
 
 ## Rails and uprights
 
@@ -62,9 +63,29 @@ A rail mustn't touch the bottom, the top or another rail. An upright mustn't tou
 
 The scrolls fill the panels that are left, and a panel that takes none has its gaps marked. A collar goes right round a rail or an upright, so it needs room in the next panel too. Where twins touch a middle upright, one collar goes round all three bars.
 
+## Leaving out a pair
+
+If one pair looks crowded, or sits where the latch has to go, point at it with `--omit X,Y`. X is from the centre line and Y is above the inside bottom, in whole millimetres, and neither may be negative. Adding `--omit 370,1000` to the first gate above takes out two C110s, and its list ends:
+
+```
+Collars: 161 (34 to the frame, 127 between scrolls)
+Gaps over 100 mm: 2 marked, the widest 105 mm
+Left out: 2 scrolls
+```
+
+The design is found just as without the option. Then the scroll whose iron is nearest the point goes, with its twin and their collars. In a tie, it's the first in the drawing. Nothing is moved or put in its place, and the gaps are measured afresh.
+
+Give as many points as you like, in any order, even to leave out every scroll. Each is measured against the whole design, and two that choose the same pair leave it out once. A point may be on the frame's inside edge, a rail or an upright. It's refused if it's outside the frame, or if the design needed no scrolls.
+
+It's also refused if a scroll that's left would be loose, as small ones that hang on a large one often are. Nothing is saved, and it says where each has a tip. With `--omit 402,924`, that gate gives:
+
+    scrollwork: --omit would leave the C110 at 372,1000 without two separate fastenings
+
+Add `--omit 372,1000` to leave out that pair too.
+
 ## How sure it is
 
-**Checked as each pair is added, and proved to stay true** of every scroll and collar in both halves, whatever is added later (src/gates.stet):
+**Checked as each pair is added, and proved to stay true** of every scroll and collar in both halves, whatever is added or left out later (src/gates.stet and src/removal.stet). The two collars and the chain are checked again when pairs are left out:
 - No scroll overlaps the frame, a rail, an upright or another scroll.
 - The iron touches at every collar, and each scroll has two collars that are at least a third of its size apart.
 - Every collar has room. It's clear of the other collars, of the iron that it doesn't hold, and of the tips of the curls that it does. One round a rail or an upright is measured on both sides of it.
@@ -76,9 +97,10 @@ These proofs take the measurements on trust. The floating-point geometry, such a
 - Each scroll is paired with its mirror image. Where twins are fastened to each other, they share one collar on the centre line, and so they do round a middle upright. No other collar holds three bars. Any other fastening takes two collars, which mirror each other in place and direction. Reflecting a point or a scroll is only tested.
 - Rails and uprights are refused just when they break the rules above for where they may go. Whether an end's corner is inside the arch is only tested.
 - A design has the frame, the rails, the uprights and the bar that were ordered, and each scroll is named for one of the smith's forms. That it's bent to that shape and size is only tested.
-- The list has one row for each form and length, which counts just the scrolls that have them, and no scroll is left out. Measuring a scroll's length, and printing the rows and totals, are only tested.
+- The list has one row for each form and length, which counts just the scrolls that have them, and no scroll is missed. Measuring a scroll's length, and printing the rows and totals, are only tested.
 - One collar shape is made for each of the gate's collars. Writing the shapes into the SVG is only tested.
 - No part of the frame is skipped in looking for gaps. Every ball over the limit that's centred on a 0.05 mm grid, and its mirror image, is inside a mark that's at least as wide, with room for the centres between the grid's points. Every mark is a gap that was measured as over the limit, or the image of one, and the marks mirror each other. This takes on trust that a ball gains no more room than the distance that it moves, and is no wider than its panel, which lets one measurement clear a whole patch. That's only tested, as are measuring a gap to within 0.1 mm, that the left half's gaps are the same as the right's, and that an opening gets one mark if one covers it.
 - The search goes on just until a draft has no gap over the limit or the drafts run out. No draft that it tried is better, by the order above, than the one that it keeps, and that one is better than all before it. It only keeps an empty draft if all of them were empty. On the same trust, the gap that drafts are compared by is their widest mark. Printing that in the list is only tested.
+- `--omit` takes out just the pairs that are nearest its points, the first in a tie, and just the collars that hold them. Every other scroll and collar stays exactly where it was. Given points inside the frame, it's refused just when there are no scrolls, or when one that's left would lack two separate collars or a chain to the frame. Measuring from a point to a scroll, whether a point is inside the frame, which scrolls a refusal names and the list's count of those left out are only tested.
 
-**Only tested:** the drawing, the list's text, the lengths of rails and uprights, the options, and how well the search fills a frame. src/inspection.tests reads saved drawings back, and measures them with none of the program's geometry. It looks at the view, the frame, the rails and the uprights, at each scroll's thickness, shape and size, at overlaps and symmetry, at whether each collar goes round its bars and has room, and at every line of the list. It also rolls a ball over the whole gate, to check the gaps and their marks to within 0.1 mm.
+**Only tested:** the drawing, the list's text, the lengths of rails and uprights, the options, and how well the search fills a frame. src/inspection.tests reads saved drawings back, and measures them with none of the program's geometry. It looks at the view, the frame, the rails and the uprights, at each scroll's thickness, shape and size, at overlaps and symmetry, at whether each collar goes round its bars and has room, and at every line of the list. It also rolls a ball over the whole gate, to check the gaps and their marks to within 0.1 mm. For `--omit`, it rubs the pairs out of the whole drawing, and expects just what's left, or a refusal if that has a loose scroll.
