@@ -85,22 +85,30 @@ Add `--omit 372,1000` to leave out that pair too.
 
 ## How sure it is
 
-**Checked as each pair is added, and proved to stay true** of every scroll and collar in both halves, whatever is added or left out later (src/gates.stet and src/removal.stet). The two collars and the chain are checked again when pairs are left out:
-- No scroll overlaps the frame, a rail, an upright or another scroll.
-- The iron touches at every collar, and each scroll has two collars that are at least a third of its size apart.
-- Every collar has room. It's clear of the other collars, of the iron that it doesn't hold, and of the tips of the curls that it does. One round a rail or an upright is measured on both sides of it.
-- A chain of collars leads from each scroll to the frame, or to one of its rails or uprights.
+The proofs stop short of two things, which are only tested:
+- **Measuring.** Every proof takes the geometry on trust: distances, lengths, reflections, the room that a collar takes, and whether a point is inside the frame.
+- **Input and output.** The proofs are about the design that the program holds. They don't cover reading the options, handing the design from one step to the next, or writing the drawing, the list and the messages.
 
-These proofs take the measurements on trust. The floating-point geometry, such as the distance between two arcs, the place of a rail's faces or the room that a collar takes, is only tested. So is that the gate accepts a good pair, that a collar points across its bars, and that they run right through it.
+**Checked as each pair is added, and proved to stay true** in both halves, whatever is added or left out later (src/gates.stet and src/removal.stet):
+- No scroll overlaps the frame, a rail, an upright or another scroll.
+- The iron touches at every collar, to within 0.2 mm.
+- Every collar has room, on both sides of any rail or upright that it goes round. It's clear of the other collars, of the iron that it doesn't hold, and of the tips of the curls that it does.
+- Each scroll has two collars that are at least a third of its size apart.
+- A chain of collars leads from each scroll to the frame, a rail or an upright.
+
+The last two are checked again when pairs are left out. They don't promise that nothing can swing: after `--omit`, scrolls that hold each other may hang together on a single collar, with no warning.
 
 **Proved:**
-- Each scroll is paired with its mirror image. Where twins are fastened to each other, they share one collar on the centre line, and so they do round a middle upright. No other collar holds three bars. Any other fastening takes two collars, which mirror each other in place and direction. Reflecting a point or a scroll is only tested.
-- Rails and uprights are refused just when they break the rules above for where they may go. Whether an end's corner is inside the arch is only tested.
+- Each scroll has a twin, which is its mirror image, and their collars mirror each other. Twins share one collar where they're fastened to each other or round a middle upright. Only a collar round a middle upright holds three bars.
+- Rails and uprights are refused just when they break the rules above for where they may go.
 - A design has the frame, the rails, the uprights and the bar that were ordered, and each scroll is named for one of the smith's forms. That it's bent to that shape and size is only tested.
-- The list has one row for each form and length, which counts just the scrolls that have them, and no scroll is missed. Measuring a scroll's length, and printing the rows and totals, are only tested.
-- One collar shape is made for each of the gate's collars. Writing the shapes into the SVG is only tested.
-- No part of the frame is skipped in looking for gaps. Every ball over the limit that's centred on a 0.05 mm grid, and its mirror image, is inside a mark that's at least as wide, with room for the centres between the grid's points. Every mark is a gap that was measured as over the limit, or the image of one, and the marks mirror each other. This takes on trust that a ball gains no more room than the distance that it moves, and is no wider than its panel, which lets one measurement clear a whole patch. That's only tested, as are measuring a gap to within 0.1 mm, that the left half's gaps are the same as the right's, and that an opening gets one mark if one covers it.
-- The search goes on just until a draft has no gap over the limit or the drafts run out. No draft that it tried is better, by the order above, than the one that it keeps, and that one is better than all before it. It only keeps an empty draft if all of them were empty. On the same trust, the gap that drafts are compared by is their widest mark. Printing that in the list is only tested.
-- `--omit` takes out just the pairs that are nearest its points, the first in a tie, and just the collars that hold them. Every other scroll and collar stays exactly where it was. Given points inside the frame, it's refused just when there are no scrolls, or when one that's left would lack two separate collars or a chain to the frame. Measuring from a point to a scroll, whether a point is inside the frame, which scrolls a refusal names and the list's count of those left out are only tested.
+- The list counts each scroll once, in the row for its form and length. The totals and the counts of collars are only tested.
+- The drawing is given one collar shape for each collar.
+- Wherever a ball over the limit passes, its centre is inside a mark that's at least as wide. Every mark is a gap that was measured as over the limit, and the marks mirror each other. This is proved for balls centred on a 0.05 mm grid. It trusts a shortcut, by which one measurement rules out a whole patch. The shortcut is only tested, and so is the measure's accuracy of 0.1 mm in both halves.
+- The search stops just when a draft has no gap over the limit, or the drafts run out. It keeps the best that it tried, by the order above, and keeps an empty one only if all were empty.
+- `--omit` takes out just the pairs that are nearest its points, the first in a tie, and just the collars that hold them. Every other scroll and collar stays exactly where it was. The list's count of scrolls left out is only tested.
+- Given points inside the frame, `--omit` is refused just when there are no scrolls, or when one that's left would lack its two collars or its chain to the frame. Which scrolls the refusal names is only tested.
 
-**Only tested:** the drawing, the list's text, the lengths of rails and uprights, the options, and how well the search fills a frame. src/inspection.tests reads saved drawings back, and measures them with none of the program's geometry. It looks at the view, the frame, the rails and the uprights, at each scroll's thickness, shape and size, at overlaps and symmetry, at whether each collar goes round its bars and has room, and at every line of the list. It also rolls a ball over the whole gate, to check the gaps and their marks to within 0.1 mm. For `--omit`, it rubs the pairs out of the whole drawing, and expects just what's left, or a refusal if that has a loose scroll.
+**Also only tested:** that a good pair is accepted, that a collar lies across its bars and they run right through it, that an opening gets one mark if one covers it, the lengths of rails and uprights, and how well the search fills a frame.
+
+src/inspection.tests reads saved drawings back, and measures them with none of the program's geometry. It looks at the view, the frame, the rails and the uprights, at each scroll's thickness, shape and size, at overlaps and symmetry, at whether each collar goes round its bars and has room, and at every line of the list. It also rolls a ball over the whole gate, to check the gaps and their marks to within 0.1 mm. For `--omit`, it rubs the pairs out of the whole drawing, and expects just what's left, or a refusal if that has a loose scroll.
