@@ -375,6 +375,48 @@ test "an --omit that can't be carried out is refused, and nothing is saved" with
   })
 }
 
+test "an --omit that would leave scrolls hanging on one collar is refused" with scenarios {
+  set_time_limit(120s)
+  (rest, named) = each(
+    ("--omit 82,302 --omit 34,174", "the C300 at 138,218"),
+    ("--seed 8 --omit 39,423", "the C180 at 149,479"),
+    ("--rail 450 --upright 0 --seed 4 --omit 42,518", "at 204,762"),
+  )
+  with_tool(() => {
+    refused = run_command("{garden_gate} {rest} -o gate.svg")
+    expect refused.exit_code == 2 and refused.stdout == "" and read_file("gate.svg") == "old"
+    expect refused.stderr.contains("{named} hanging on one collar")
+  })
+}
+
+test "hanging scrolls are named with the other loose ones, and may be left out too" with scenarios {
+  set_time_limit(120s)
+  stderr = "scrollwork: --omit would leave the C300 at 138,218 hanging on one collar, "
+    + "and the C110 at 34,174 without two separate fastenings, "
+    + "and the C110 at 215,222 hanging on one collar\n"
+  stdout = """
+    Frame 900 x 1400 mm, arch 250 mm, bar 6 mm
+
+    Scroll  Count  Each (mm)  Total (mm)
+    C300       10       1009       10090
+    S360        8        934        7472
+    C180        4        597        2388
+    C110       30        357       10710
+    All        52                  30660
+
+    Collars: 144 (32 to the frame, 112 between scrolls)
+    Gaps over 100 mm: 6 marked, the widest 373 mm
+    Left out: 8 scrolls
+
+    """
+  order = "{garden_gate} -o gate.svg --omit 82,302"
+  with_tool(() => {
+    expect run_command(order) == CommandResult { exit_code: 2, stderr }
+    expect run_command("{order} --omit 34,174 --omit 138,218 --omit 215,222")
+      == CommandResult { exit_code: 0, stdout }
+  })
+}
+
 test "a job where no scroll fits still exits with 1, if its points are good" with scenarios {
   with_tool(() => {
     expect run("C900 --omit 250,500") == run("C900")
