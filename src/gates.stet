@@ -72,7 +72,9 @@ pub type Gate {
   claim every collar in @collars { collar.touches(@frame, @bar, @scrolls) }
   claim every i, scroll in @scrolls { hangs_on_two(i, scroll.form, @collars) }
   // A chain of collars leads from each scroll to the frame, or to a member.
-  claim every i in 0..@scrolls.size { reaches_frame(@collars, i) }
+  claim every i in 0..@scrolls.size { reaches_frame(@collars, i, none) }
+  // That's still so if any one collar is cut, so nothing can swing.
+  claim every i in 0..@scrolls.size { survives_any_cut(@collars, i) }
   // Each collar is clear of the other collars, of the iron that it doesn't hold, and of the tips of
   // the scrolls that it does. That's so on both sides of any member that it goes round.
   claim every i, collar in @collars {
@@ -426,7 +428,7 @@ fn Pair.collars(self, right: Size) -> List<Collar> {
 }
 
 pub proof fn every_scroll_reaches_the_frame(gate: Gate) {
-  claim every index in 0..gate.scrolls.size { reaches_frame(gate.collars, index) }
+  claim every index in 0..gate.scrolls.size { reaches_frame(gate.collars, index, none) }
 }
 
 // No scroll swings on a single collar.

@@ -234,25 +234,43 @@ fn expect_fastened(job: Job, irons: [Iron], strips: [Strip], bands: [Band]) {
     }
   }
 
-  expect are_held(job, irons, strips, bands)
+  expect loose_irons(job, irons, strips, bands) == []
 }
 
-// Whether each scroll has two separate collars, and a chain of them that leads to the frame.
-fn are_held(job: Job, irons: [Iron], strips: [Strip], bands: [Band]) -> Bool {
-  collars = bands.flat_map(band => band.touches(strips))
-  collars_on = irons.map(iron => collars.filter(at => iron.is_within(at, job.bar / 2.0 + 0.1)))
-  for i, own in collars_on {
-    if not own.any(a => own.any(b => apart(a, b) >= irons[i].size() / 3.0)) { return false }
+// Returns the scrolls that no chain leads from to an anchor, given the bands on each scroll.
+fn unlinked(bands_on: [List<Band>], anchors: [Band], cut: Band?) -> List<Int> {
+  var anchored = copy anchors, loose = List.filled_by(bands_on.size, i => i)
+  while loose.find_where(i => bands_on[i].any(band => cut != band and anchored.has(band)))
+      is some(next) {
+    anchored.append(bands_on[loose.remove(next)])
   }
 
+  loose
+}
+
+// Describes each scroll that isn't held firmly, as a refusal should. This cuts every band in turn.
+fn loose_irons(job: Job, irons: [Iron], strips: [Strip], bands: [Band]) -> List<Text> {
+  range = job.bar / 2.0 + 0.1
+  bands_on = irons.map(
+    iron => bands.filter(band => band.touches(strips).any(at => iron.is_within(at, range)))
+  )
   anchors = bands.filter(band => band.is_anchor(job, strips))
-  var anchored = anchors.flat_map(band => band.touches(strips))
-  var loose = collars_on
-  while loose.find_where(own => own.any(collar => anchored.has(collar))) is some(next) {
-    anchored.append(loose.remove(next))
+  adrift = unlinked(bands_on, anchors, none)
+  hanging = bands.flat_map(band => unlinked(bands_on, anchors, band))
+  var phrases = List<Text>()
+  for i, iron in irons {
+    own = bands_on[i].flat_map(band => band.touches(strips)).filter(at => iron.is_within(at, range))
+    name = "the {iron.name} at {iron.dots[0].x.abs().round()},{(-iron.dots[0].y).round()}"
+    if not own.any(a => own.any(b => apart(a, b) >= iron.size() / 3.0)) {
+      phrases.push_unique("{name} without two separate fastenings")
+    } else if adrift.has(i) {
+      phrases.push_unique("{name} without a link to the frame")
+    } else if hanging.has(i) {
+      phrases.push_unique("{name} hanging on one collar")
+    }
   }
 
-  loose.is_empty()
+  phrases
 }
 
 // Expects the bar to pass once through the band, square to it, and returns how far along it passes.
@@ -489,8 +507,8 @@ pub fn read_ironwork(source: Str) -> Ironwork {
 }
 
 // Rubs out the scroll that's nearest each point, with its twin and their collars, as the smith
-// would. Returns none if that leaves a scroll loose.
-pub fn Ironwork.rubbed_out(self, job: Job, points: [(Int, Int)]) -> Ironwork? {
+// would.
+pub fn Ironwork.rubbed_out(self, job: Job, points: [(Int, Int)]) -> Ironwork {
   (irons, strips) = (@scrolls.map(element => read_iron(element, job.bar)), job.strips())
   var gone = List<Iron>()
   for (x, y) in points {
@@ -506,12 +524,12 @@ pub fn Ironwork.rubbed_out(self, job: Job, points: [(Int, Int)]) -> Ironwork? {
     element => irons_within(gone, read_band(element).touches(strips), job.bar / 2.0 + 0.1)
       .is_empty()
   )
-  left = irons.filter(iron => not gone.has(iron))
-  if are_held(job, left, strips, collars.map(read_band)) {
-    Ironwork { scrolls, collars }
-  } else {
-    none
-  }
+  Ironwork { scrolls, collars }
+}
+
+pub fn Ironwork.loose(self, job: Job) -> List<Text> {
+  irons = @scrolls.map(element => read_iron(element, job.bar))
+  loose_irons(job, irons, job.strips(), @collars.map(read_band))
 }
 
 pub fn inspect(job: Job, source: Str, list: Str) {

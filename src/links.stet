@@ -4,49 +4,57 @@ part of gates
 // Unlike an Int, this has no upper limit.
 spec data Chain { length: Int }
 
-// Whether a chain of collars leads from the scroll at `index` to the frame, or to a member of it.
-pub spec fn reaches_frame(collars: [Collar], index: Int) -> Bool {
+// Whether a chain of collars leads from the scroll at `index` to the frame, or to a member of it,
+// without using the collar at `cut`.
+pub spec fn reaches_frame(collars: [Collar], index: Int, cut: Int?) -> Bool {
   opaque
 
-  any chain: Chain { has_chain(collars, index, chain) }
+  any chain: Chain { has_chain(collars, index, cut, chain) }
+}
+
+// Whether the scroll at `index` still reaches the frame, whichever one collar is cut.
+pub spec fn survives_any_cut(collars: [Collar], index: Int) -> Bool {
+  every cut in 0..collars.size { reaches_frame(collars, index, cut) }
 }
 
 // Whether there's such a chain that's no longer than this one.
-spec fn has_chain(collars: [Collar], index: Int, chain: Chain) -> Bool {
+spec fn has_chain(collars: [Collar], index: Int, cut: Int?, chain: Chain) -> Bool {
   decreases chain.length
 
   rest = Chain { length: chain.length - 1 }
-  chain.length > 0 and any collar in collars {
-    collar.holds(index) and match (collar.member, collar.other) {
+  chain.length > 0 and any at, collar in collars {
+    cut != at and collar.holds(index) and match (collar.member, collar.other) {
       (none, some(other)) =>
-        has_chain(collars, collar.scroll, rest) or has_chain(collars, other, rest)
+        has_chain(collars, collar.scroll, cut, rest) or has_chain(collars, other, cut, rest)
       else => true
     }
   }
 }
 
-// Returns the scrolls that reach the frame.
-fn linked_scrolls(collars: [Collar]) -> Set<Int> {
-  claim every index: Int { result.has(index) == reaches_frame(collars, index) }
+// Returns the scrolls that reach the frame without the collar at `cut`.
+fn linked_scrolls(collars: [Collar], cut: Int? = none) -> Set<Int> {
+  claim every index: Int { result.has(index) == reaches_frame(collars, index, cut) }
 
   var linked = Set<Int>()
   loop {
     invariant every index: Int {
-      if linked.has(index) { reaches_frame(collars, index) }
+      if linked.has(index) { reaches_frame(collars, index, cut) }
     }
 
     var has_grown = false
     for at, collar in collars {
-      invariant has_grown or every done in collars[..at] { done.leads_to(linked) is none }
+      invariant has_grown
+        or every done in 0..at { cut == done or collars[done].leads_to(linked) is none }
 
+      if cut == at { continue }
       next = collar.leads_to(linked) else continue
-      proof chain_grows(collars, at, next)
+      proof chain_grows(collars, cut, at, next)
       linked.add(next)
       has_grown = true
     }
 
     if not has_grown {
-      proof no_chain_is_missed(collars, linked)
+      proof no_chain_is_missed(collars, cut, linked)
       return linked
     }
   }

@@ -563,12 +563,14 @@ fn omit_and_inspect(job: Job, points: [(Int, Int)]) -> Text {
   after = read_file("gate.svg") else panic("it was saved")
 
   whole = read_ironwork(before)
-  if whole.rubbed_out(job, points) is some(rest) {
+  rest = whole.rubbed_out(job, points)
+  loose = rest.loose(job)
+  if loose.is_empty() {
     expect done.exit_code == 0 and read_ironwork(after) == rest
     inspect(Job { ..job, left_out: whole.scrolls.size - rest.scrolls.size }, after, done.stdout)
   } else {
     expect done.exit_code == 2 and done.stdout == "" and after == before
-    expect done.stderr.starts_with("scrollwork: --omit would leave the ")
+    expect done.stderr == "scrollwork: --omit would leave {loose.join(", and ")}\n"
   }
 
   done.stderr

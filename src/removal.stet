@@ -81,7 +81,7 @@ fn Fastening.among(self, kept: [Int]) -> Fastening? {
 
 fn loose_scrolls(scrolls: [Scroll], collars: [Collar]) -> List<Loose> {
   claim result.is_empty() == every index, scroll in scrolls {
-    hangs_on_two(index, scroll.form, collars) and reaches_frame(collars, index)
+    hangs_on_two(index, scroll.form, collars) and reaches_frame(collars, index, none)
   }
 
   linked = linked_scrolls(collars)
@@ -128,6 +128,6 @@ pub spec fn Gate.holds_together(self, kept: [Int]) -> Bool {
   every i in 0..2 * kept.size {
     @scrolls.get(old_index(i, kept)) is some(scroll)
       and hangs_on_two(i, scroll.form, collars)
-      and reaches_frame(collars, i)
+      and reaches_frame(collars, i, none)
   }
 }
