@@ -1,12 +1,12 @@
 # Notes
 
 ## Open questions
-- What should `--omit` do when other scrolls hang on the chosen pair? Leaving it out could break rule 2 or 3 below, and the ticket doesn't say. For now that's an `--omit` that can't be carried out: it exits with 2, and says which scrolls would be loose, so that the smith can point at those too. It's common with the large scrolls, which the small ones hang on. The other way would be to leave out the loose scrolls as well, unasked.
+None.
 
 ## Rules that must always hold
 1. Scrolls may touch, but never overlap each other, the frame, a rail or an upright.
 2. Every scroll has at least two separate fastenings, each at a place where the iron really touches.
-3. Every scroll connects to the frame through its fastenings. A collar to a rail or an upright is a link to the frame.
+3. Every scroll connects to the frame through its fastenings, and still does if any one collar is cut. A collar to a rail or an upright is a link to the frame, and a collar round three bars counts as one.
 4. Scrolls come in mirrored pairs, and only off the smith's own forms.
 5. The list matches the drawing: as many collars of each kind, the same gaps, and a bar of the right length for each scroll, rail and upright.
 6. Every gap over the limit is marked, and every mark is a real gap over the limit. Wherever such a ball passes, in either half or on the centre line, its centre is inside a mark that's at least as wide. The measure may be out by 0.1 mm at most.
@@ -15,6 +15,7 @@
 9. If the list says none, no ball more than 0.1 mm over the limit passes anywhere in the gate.
 10. No draft that was tried is better than the one that's kept. A draft with scrolls is better than an empty one. Then the better is the one whose widest gap, as listed, is less, then the one with fewer marks, and then the earlier. Drafts are compared before anything is left out.
 11. With `--omit`, every scroll and collar that's drawn is exactly where it is without it, and the list's count of scrolls left out is how many fewer the drawing has.
+12. `--omit` never leaves out a scroll that the smith didn't point at, other than its twin. If what's left would break rule 2 or 3, it's refused.
 
 ## Other rules
 - A gap is the diameter of the ball that passes through the gate, and collars don't count toward closing it. A ball of exactly the limit isn't over it.
@@ -32,7 +33,7 @@
 - A scroll is only added if it narrows a gap that's over the limit. So a frame with no such gap stays empty, and a form may go unused.
 - The search works to the same measure as the marks, and only stops drafting early if no gap over the limit is left.
 - An opening that one mark covers gets one mark. Where the widest ball passes at several places, the mark goes on the centre line if it can, and as near the opening's middle as it can. That middle is only found roughly, so an opening that a perfectly placed mark would barely cover may get a second. The list counts marks, and a long opening may have several. The marks mirror each other. Their diameters, and the list's widest gap, are rounded up to whole millimetres, unless they're within 0.01 mm of the one below.
-- Rules 2 and 3 are judged once all the chosen pairs are out. Every collar that's left counts, whichever of its scrolls was placed first.
+- Rules 2 and 3 are judged once all the chosen pairs are out. Every collar that's left counts, whichever of its scrolls was placed first, and even if one of them is loose.
 - A point of `--omit` that's badly written or outside the frame exits with 2, even in a job that would have exited with 1.
 - The order of the forms doesn't matter, and nor does naming one twice. An S scroll may be laid either face up.
 - The frame is drawn 2.5 bars thick, outside the given sizes, and the sharp corners of a frame that's all arch are drawn blunt. That affects no measurement.

@@ -77,11 +77,16 @@ The design is found just as without the option. Then the scroll whose iron is ne
 
 Give as many points as you like, in any order, even to leave out every scroll. Each is measured against the whole design, and two that choose the same pair leave it out once. A point may be on the frame's inside edge, a rail or an upright. It's refused if it's outside the frame, or if the design needed no scrolls.
 
-It's also refused if a scroll that's left would be loose, as small ones that hang on a large one often are. Nothing is saved, and it says where each has a tip. With `--omit 402,924`, that gate gives:
+It's also refused if a scroll that's left would be loose, as small ones that hang on a large one often are. It never leaves out a pair that you didn't point at. A scroll is loose if it would be:
+1. without two separate fastenings,
+2. without a link to the frame, a rail or an upright, or
+3. hanging on one collar, so that cutting some single collar of the gate would leave it no such link. A collar round three bars counts as one. Two collars are enough for a group of scrolls, however close together they are, so look at how a group is held before you make it.
+
+Nothing is saved. It names each loose pair once, for the first of those reasons that fits, and says where it has a tip. With `--omit 402,924`, that gate gives:
 
     scrollwork: --omit would leave the C110 at 372,1000 without two separate fastenings
 
-Add `--omit 372,1000` to leave out that pair too.
+Add `--omit 372,1000` to leave out that pair too. With `--omit 82,302`, it names three, of which the first is `the C300 at 138,218 hanging on one collar`.
 
 ## How sure it is
 

@@ -1,6 +1,7 @@
 // A gate, and the rules that it keeps. The search only proposes pairs, and `Gate.add` decides.
 part links, removal, proofs/links, proofs/removal
 
+import parallel
 import ./arcs { Edge, Point, centre_line, distance, mirror }
 import ./frames { Frame }
 import ./members { Member }

@@ -60,6 +60,28 @@ fn linked_scrolls(collars: [Collar], cut: Int? = none) -> Set<Int> {
   }
 }
 
+// Returns the scrolls that reach the frame, but wouldn't if some one collar were cut.
+fn hanging_scrolls(collars: [Collar]) -> Set<Int> {
+  claim every index: Int {
+    result.has(index)
+      == (reaches_frame(collars, index, none) and not survives_any_cut(collars, index))
+  }
+
+  linked = linked_scrolls(collars)
+  falls = parallel.filled_by(collars.size, cut => linked.difference(linked_scrolls(collars, cut)))
+  var hanging = Set<Int>()
+  for cut, fallen in falls {
+    invariant every index: Int {
+      hanging.has(index)
+        == (linked.has(index) and any done in 0..cut { not reaches_frame(collars, index, done) })
+    }
+
+    hanging.add_all(fallen)
+  }
+
+  hanging
+}
+
 // If the collar is on the frame, a member or a linked scroll, this returns a scroll that it holds
 // and that isn't linked yet.
 fn Collar.leads_to(self, linked: Set<Int>) -> Int? {

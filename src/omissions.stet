@@ -39,12 +39,13 @@ pub fn Fault.message(self) -> Text {
 // A tip is inside its curl, so the smith can give this point to leave that pair out too.
 fn describe(loose: Loose) -> Text {
   tip = loose.scroll.bar_ends()[0]
-  missing = match loose.lack {
-    :separate_fastenings => "two separate fastenings"
-    :link_to_frame => "a link to the frame"
+  plight = match loose.lack {
+    :separate_fastenings => "without two separate fastenings"
+    :link_to_frame => "without a link to the frame"
+    :second_link => "hanging on one collar"
   }
 
-  "the {loose.scroll.form} at {tip.x.abs().round()},{tip.y.round()} without {missing}"
+  "the {loose.scroll.form} at {tip.x.abs().round()},{tip.y.round()} {plight}"
 }
 
 // Every scroll is of the same bar, so the nearest centre line has the nearest iron.

@@ -4,7 +4,8 @@ part of gates
 // A scroll that wouldn't be held, and what it would lack.
 pub data Loose { scroll: Scroll, lack: Lack }
 
-pub type Lack = separate_fastenings | link_to_frame
+// A scroll lacks a second link if one collar is on all of its chains to the frame.
+pub type Lack = separate_fastenings | link_to_frame | second_link
 
 pub data WouldLoosen { loose: List<Loose> }
 
@@ -81,16 +82,20 @@ fn Fastening.among(self, kept: [Int]) -> Fastening? {
 
 fn loose_scrolls(scrolls: [Scroll], collars: [Collar]) -> List<Loose> {
   claim result.is_empty() == every index, scroll in scrolls {
-    hangs_on_two(index, scroll.form, collars) and reaches_frame(collars, index, none)
+    hangs_on_two(index, scroll.form, collars)
+      and reaches_frame(collars, index, none)
+      and survives_any_cut(collars, index)
   }
 
-  linked = linked_scrolls(collars)
+  (linked, hanging) = (linked_scrolls(collars), hanging_scrolls(collars))
   var loose = List<Loose>()
   for index, scroll in scrolls {
     if not has_separate_collars(index, scroll.form, collars) {
       loose.push(Loose { scroll, lack: :separate_fastenings })
     } else if not linked.has(index) {
       loose.push(Loose { scroll, lack: :link_to_frame })
+    } else if hanging.has(index) {
+      loose.push(Loose { scroll, lack: :second_link })
     }
   }
 
@@ -122,12 +127,14 @@ spec fn Collar.among(self, kept: [Int]) -> Collar? {
   Collar { ..self, scroll, other: try new_index(other, kept) }
 }
 
-// Whether each kept scroll would still have two separate collars, and a chain to the frame.
+// Whether each kept scroll would still have two separate collars, and a chain to the frame
+// whichever one collar were cut.
 pub spec fn Gate.holds_together(self, kept: [Int]) -> Bool {
   collars = collars_among(@collars, kept)
   every i in 0..2 * kept.size {
     @scrolls.get(old_index(i, kept)) is some(scroll)
       and hangs_on_two(i, scroll.form, collars)
       and reaches_frame(collars, i, none)
+      and survives_any_cut(collars, i)
   }
 }
