@@ -179,12 +179,26 @@ spec fn hangs_on_two(index: Int, form: Form, collars: [Collar]) -> Bool {
   }
 }
 
-// Whether this fastens the scroll at `index` to the frame, a member or a scroll of an earlier pair.
-fn Collar.anchors(self, index: Int) -> Bool {
-  if @member is not none { return @holds(index) }
-  @scroll == index and match @other {
-    none => true
-    some(other) => other / 2 < index / 2
+// Whether this fastens the pair whose right scroll is at `right` to the frame, a member or a scroll
+// of an earlier pair.
+fn Collar.anchors(self, right: Int) -> Bool {
+  @scroll / 2 == right / 2 and match (@member, @other) {
+    (none, some(other)) => other < right
+    else => true
+  }
+}
+
+// A fastening that isn't shared gives two, one on each side.
+fn has_two_anchors(right: Int, collars: [Collar]) -> Bool {
+  claim result == is_anchored_twice(right, collars)
+
+  first = collars.find_where(collar => collar.anchors(right)) else return false
+  collars[first + 1..].any(collar => collar.anchors(right))
+}
+
+spec fn is_anchored_twice(right: Int, collars: [Collar]) -> Bool {
+  any i, a in collars {
+    any j, b in collars { j < i and a.anchors(right) and b.anchors(right) }
   }
 }
 
@@ -302,9 +316,7 @@ fn broken_rule(
     every i in scrolls.size - 2..scrolls.size { hangs_on_two(i, scrolls[i].form, collars) }
   }
 
-  claim if result is none {
-    every i in scrolls.size - 2..scrolls.size { collars.any(collar => collar.anchors(i)) }
-  }
+  claim if result is none { is_anchored_twice(scrolls.size - 2, collars) }
 
   claim if result is none {
     every i in first..collars.size {
@@ -337,8 +349,9 @@ fn broken_rule(
   if not added.all(collar => collar.touches(frame, bar, scrolls)) { return :not_touching }
   for i in right..scrolls.size {
     if not has_separate_collars(i, scrolls[i].form, added) { return :no_separate_fastenings }
-    if not added.any(collar => collar.anchors(i)) { return :not_connected }
   }
+
+  if not has_two_anchors(right, added) { return :not_connected }
 
   for i in first..collars.size {
     // Without this, the proof takes a long search.
@@ -379,7 +392,7 @@ pub fn Gate.add(edit self, pair: Pair) -> Refusal? {
     return refusal
   }
 
-  proof anchored_pair_reaches_frame(old @collars, @collars, right)
+  proof anchored_pair_is_firm(old @collars, @collars, right)
   proof collars_of_one_more(@pairs, pair)
   @pairs.push(pair)
   none
@@ -432,7 +445,7 @@ pub proof fn every_scroll_reaches_the_frame(gate: Gate) {
   claim every index in 0..gate.scrolls.size { reaches_frame(gate.collars, index, none) }
 }
 
-// No scroll swings on a single collar.
+// No scroll swings on a single collar of its own.
 pub proof fn every_scroll_has_two_collars(gate: Gate) {
   claim every index in 0..gate.scrolls.size {
     any i, a in gate.collars {

@@ -170,6 +170,12 @@ test "a middle upright is enough to link both twins to the frame" {
   expect gate_of([Pair { right, fastenings }], frame).collars.size == 2
 }
 
+test "one collar round a middle upright is only one anchor for the twins that share it" {
+  between = Collar { ..collar_at(0.0, 400.0), scroll: 2, other: 3 }
+  shared = Collar { ..between, member: beside_upright(0, 12).0.members()[0] }
+  expect not has_two_anchors(2, [shared, between]) and has_two_anchors(2, [shared, between, shared])
+}
+
 test "a middle upright's thickness doesn't count toward the space between a twin's collars" {
   member = beside_upright(0, 100).0.members()[0]
   shared = Collar { ..collar_at(50.0, 400.0), scroll: 0, other: 1, member }

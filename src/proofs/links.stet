@@ -54,38 +54,102 @@ proof fn chain_is_not_missed(collars: [Collar], cut: Int?, linked: Set<Int>, cha
   }
 }
 
-proof fn chain_is_kept(collars: [Collar], more: [Collar], chain: Chain) {
+// A cut among the collars that are added is no cut among the earlier ones.
+spec fn cut_among(collars: [Collar], cut: Int?) -> Int? {
+  if cut is some(at) and 0 <= at < collars.size { cut } else { none }
+}
+
+proof fn chain_is_kept(collars: [Collar], more: [Collar], cut: Int?, chain: Chain) {
   require collars.size <= more.size, identical(more[..collars.size], collars)
   decreases chain.length
 
   claim every index: Int {
-    if has_chain(collars, index, none, chain) { has_chain(more, index, none, chain) }
+    if has_chain(collars, index, cut_among(collars, cut), chain) {
+      has_chain(more, index, cut, chain)
+    }
   }
 
   if chain.length > 0 {
-    chain_is_kept(collars, more, Chain { length: chain.length - 1 })
+    chain_is_kept(collars, more, cut, Chain { length: chain.length - 1 })
+  }
+}
+
+// Whether the collar is on one of `count` scrolls, and any other that it holds is another of them.
+spec fn Collar.is_within(self, count: Int) -> Bool {
+  0 <= @scroll < count and if @other is some(other) { 0 <= other < count and other != @scroll }
+}
+
+spec fn is_held_twice(index: Int, collars: [Collar]) -> Bool {
+  any i, a in collars {
+    any j, b in collars { j < i and a.holds(index) and b.holds(index) }
+  }
+}
+
+// One of the pair's anchors isn't cut, and links one twin. One of the other twin's collars isn't
+// cut either, and all that it could lead to is linked by then.
+proof fn pair_survives_cut(collars: [Collar], right: Size, cut: Int?) {
+  require right % 2 == 0, every collar in collars { collar.is_within(right + 2) }
+  require every i in 0..right { reaches_frame(collars, i, cut) }
+  require is_anchored_twice(right, collars)
+  require every i in right..right + 2 { is_held_twice(i, collars) }
+
+  claim every i in right..right + 2 { reaches_frame(collars, i, cut) }
+
+  prove every at, collar in collars {
+    if cut != at and collar.anchors(right) { reaches_frame(collars, collar.scroll, cut) }
+  } by {
+    if cut != at and collar.anchors(right) { chain_grows(collars, cut, at, collar.scroll) }
+  }
+
+  prove reaches_frame(collars, right, cut) or reaches_frame(collars, right + 1, cut)
+
+  twin = if reaches_frame(collars, right, cut) { right + 1 } else { right }
+  prove every at, collar in collars {
+    if cut != at and collar.holds(twin) { reaches_frame(collars, twin, cut) }
+  } by {
+    if cut != at and collar.holds(twin) { chain_grows(collars, cut, at, twin) }
+  }
+}
+
+proof fn chains_are_kept(collars: [Collar], more: [Collar], cut: Int?) {
+  require collars.size <= more.size, identical(more[..collars.size], collars)
+
+  claim every index: Int {
+    if reaches_frame(collars, index, cut_among(collars, cut)) { reaches_frame(more, index, cut) }
+  }
+
+  prove every chain: Chain {
+    every index: Int {
+      if has_chain(collars, index, cut_among(collars, cut), chain) {
+        has_chain(more, index, cut, chain)
+      }
+    }
+  } by {
+    chain_is_kept(collars, more, cut, chain)
   }
 }
 
 // `more` has the collars of a new pair too, whose right scroll is at `right`.
-proof fn anchored_pair_reaches_frame(collars: [Collar], more: [Collar], right: Size) {
+proof fn anchored_pair_is_firm(collars: [Collar], more: [Collar], right: Size) {
   require right % 2 == 0, collars.size <= more.size, identical(more[..collars.size], collars)
-  require every i in 0..right { reaches_frame(collars, i, none) }
-  require every i in right..right + 2 { more.any(collar => collar.anchors(i)) }
-  require every collar in more { (collar.other else 0) >= 0 }
-
-  claim every i in 0..right + 2 { reaches_frame(more, i, none) }
-
-  prove every chain: Chain {
-    every index: Int {
-      if has_chain(collars, index, none, chain) { has_chain(more, index, none, chain) }
-    }
-  } by {
-    chain_is_kept(collars, more, chain)
+  require every collar in more { collar.is_within(right + 2) }
+  require every i in 0..right {
+    reaches_frame(collars, i, none) and survives_any_cut(collars, i)
   }
 
-  prove every i in 0..right { reaches_frame(more, i, none) }
-  prove every i in right..right + 2 { reaches_frame(more, i, none) } by {
-    if more.find_where(collar => collar.anchors(i)) is some(at) { chain_grows(more, none, at, i) }
+  require is_anchored_twice(right, more)
+  require every i in right..right + 2 { is_held_twice(i, more) }
+
+  claim every i in 0..right + 2 { reaches_frame(more, i, none) and survives_any_cut(more, i) }
+
+  chains_are_kept(collars, more, none)
+  pair_survives_cut(more, right, none)
+  prove every cut in 0..more.size {
+    every i in 0..right + 2 { reaches_frame(more, i, cut) }
+  } by {
+    prove every j in 0..right { reaches_frame(collars, j, cut_among(collars, cut)) }
+    chains_are_kept(collars, more, cut)
+    prove every j in 0..right { reaches_frame(more, j, cut) }
+    pair_survives_cut(more, right, cut)
   }
 }
