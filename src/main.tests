@@ -141,6 +141,23 @@ test "a scroll of just 15 bars is accepted, and a refusal names that size" with 
   })
 }
 
+fn expect_too_tight(order: Str, form: Str, least: Int) {
+  stderr = "scrollwork: {form} is too tight for this bar, which needs a size of {least} or more\n"
+  with_tool(() => {
+    expect run_command("{order} -o gate.svg") == CommandResult { exit_code: 2, stderr }
+    expect read_file("gate.svg") == "old"
+  })
+}
+
+test "an S that's too tight to fill a gate is refused" with scenarios {
+  (order, form, least) = each(
+    ("--width 425 --height 814 --bar 12 --gap 45 S180", "S180", 240),
+    ("--width 3000 --height 2000 S90", "S90", 120),
+    ("--width 3000 --height 2000 S80", "S80", 120),
+  )
+  expect_too_tight(order, form, least)
+}
+
 test "no list is printed for a drawing that wasn't saved" with scenarios {
   with_tool(() => {
     lost = run("C240 -o missing/gate.svg")
