@@ -36,6 +36,15 @@ test "a gap that's barely over the limit is closed too, if a scroll fits in it e
   expect gaps.marks_for(design(Order { ..order_of(sizes, limit), frame }), limit) == []
 }
 
+test "the smallest form that's accepted fills a gate, to gaps of its own size" {
+  set_time_limit(120s)
+  (shape, bar) = (each(Shape.all), each(1, 6, 12))
+  form = fixtures.smallest_form(shape, F64(bar))
+  frame = Frame { width: 150 * bar, height: 200 * bar }
+  order = Order { frame, bar: F64(bar), forms: [form], gap_limit: form.size, seed: 1, drafts: 4 }
+  expect widest_in(design(order)) <= form.size
+}
+
 test "the first scroll is the one that closes more" {
   expect design(order_of("C100 C300", 250, each(1, 2, 3))).pairs[0].right.form.size == 300
 }

@@ -5,9 +5,15 @@ import ./arcs { point }
 import ./frames { Frame, Upright }
 import ./gates { Fastening, Gate, Pair }
 import ./layouts
-import ./scrolls { Form }
+import ./scrolls { Bar, Form, Shape }
 
 pub fn upright(x: Int, low: Int, high: Int) -> Upright { Upright { x, low, high } }
+
+pub fn smallest_form(shape: Shape, bar: Bar) -> Form {
+  var form = Form { shape, size: 1 }
+  while not form.can_bend(bar) { form.size += 1 }
+  form
+}
 
 const plain_frame = Frame { width: 600, height: 800 }
 
