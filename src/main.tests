@@ -158,6 +158,31 @@ test "an S that's too tight to fill a gate is refused" with scenarios {
   expect_too_tight(order, form, least)
 }
 
+test "an S that's too tight to close a collar on is refused, even among good forms" with scenarios {
+  (rest, form, least) = each(
+    ("S100", "S100", 120),
+    ("S116", "S116", 120),
+    ("C90 S119 S120", "S119", 120),
+    ("--bar 6.35 C96 S126", "S126", 127),
+  )
+  expect_too_tight("--width 400 --height 400 {rest}", form, least)
+}
+
+test "an S of just 20 bars is accepted" with scenarios {
+  stdout = """
+    Frame 400 x 400 mm, bar 6 mm
+
+    Scroll  Count  Each (mm)  Total (mm)
+    S120       18        301        5418
+    All        18                   5418
+
+    Collars: 48 (20 to the frame, 28 between scrolls)
+    Gaps over 100 mm: none
+
+    """
+  expect_list("--width 400 --height 400 S120", stdout)
+}
+
 test "no list is printed for a drawing that wasn't saved" with scenarios {
   with_tool(() => {
     lost = run("C240 -o missing/gate.svg")
