@@ -60,6 +60,12 @@ fn Band.distance_to(self, p: Dot) -> F64 {
   apart(offset, offset.max(@low).min(@high))
 }
 
+fn Band.distance_to_lips(self, p: Dot) -> F64 {
+  back = Band { ..self, high: vec2(@low.x, @high.y) }
+  front = Band { ..self, low: vec2(@high.x, @low.y) }
+  min(back.distance_to(p), front.distance_to(p))
+}
+
 fn channels(colour: Str) -> List<Int> {
   expect colour.size == 7 and colour.starts_with("#")
   [1, 3, 5].map(at => colour[at..at + 2].parse_digits(16) else panic("it isn't a colour"))
@@ -285,9 +291,12 @@ fn crossing(band: Band, iron: Iron, bar: F64) -> F64 {
   sideways = run.map(dot => band.axis.cross(dot - band.at))
   expect sideways.any(y => y < band.low.y) and sideways.any(y => y > band.high.y)
 
-  // No other part of the curl is caught under the band. The drawing is rounded to 0.001 mm.
+  // No other part of the curl is caught under the band, or within a quarter of a bar of either lip.
+  // The drawing is rounded to 0.001 mm.
   for i, dot in iron.dots {
-    if (i - nearest).abs() > 24 { expect band.distance_to(dot) >= bar / 2.0 - 0.002 }
+    if (i - nearest).abs() <= 24 { continue }
+    expect band.distance_to(dot) >= bar / 2.0 - 0.002
+    expect band.distance_to_lips(dot) - bar / 2.0 >= bar / 4.0 - 0.002
   }
 
   band.axis.dot(iron.dots[nearest] - band.at)
@@ -334,6 +343,20 @@ fn expect_room(job: Job, irons: [Iron], strips: [Strip], bands: [Band], band: Ba
   expect bands.all(other => other == band or rim.all(dot => other.distance_to(dot) > 0.0))
   expect irons.count(iron => iron.dots.any(dot => band.distance_to(dot) < job.bar / 2.0))
     == irons_within(irons, band.touches(strips), job.bar / 2.0 + 0.1).size
+}
+
+// Beyond the middle of each lip, there's a quarter of a bar to spare from everything. One lip of a
+// collar on the frame is outside the gate.
+fn expect_spare(job: Job, irons: [Iron], strips: [Strip], bands: [Band], band: Band) {
+  spare = job.bar / 4.0 - 0.002
+  for end in [band.low.x, band.high.x] {
+    if end == band.low.x and band.is_on_frame(job) { continue }
+    lip = band.place(vec2(end, 0.0))
+    expect job.inside_by(lip) >= spare
+    expect not irons.any(iron => iron.is_within(lip, job.bar / 2.0 + spare))
+    expect strips.all(strip => strip.distance_to(lip) >= spare)
+    expect bands.all(other => other == band or other.distance_to(lip) >= spare)
+  }
 }
 
 // Expects a row for each form that's drawn and no other, longest first, and then their totals.
@@ -554,6 +577,7 @@ pub fn inspect(job: Job, source: Str, list: Str) {
   for band in bands {
     expect_wrapped(job, irons, strips, band)
     expect_room(job, irons, strips, bands, band)
+    expect_spare(job, irons, strips, bands, band)
     expect [band.low, band.high].all(corner => picture.shows(band.place(corner), 0.0))
     expect collars.has(band.at * vec2(-1.0, 1.0))
   }

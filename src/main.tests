@@ -3,6 +3,7 @@ import random
 import server/scenarios { CommandResult, read_file, run_command }
 import ./fixtures
 import ./inspection { Job, inspect, read_ironwork }
+import ./scrolls { Shape }
 
 fn with_tool(scene: fn()) {
   scenarios.run(main, autostart: false, files: [("gate.svg", "old")], scene)
@@ -510,6 +511,15 @@ test "a frieze that's barely taller than the gap limit gets its scrolls" with sc
 test "the drawing of an odd job keeps every rule" with scenarios {
   set_time_limit(120s)
   job = odd_jobs[each(0..odd_jobs.size)]
+  with_tool(() => make_and_inspect(job))
+}
+
+test "the drawing of a job with the smallest form that's accepted keeps every rule" with scenarios {
+  set_time_limit(120s)
+  (shape, bar) = (each(Shape.all), each(1.0, 6.0, 6.35))
+  form = fixtures.smallest_form(shape, bar)
+  side = 4 * form.size
+  job = Job { width: side, height: side, arch: 0, bar, gap: form.size / 2, sizes: "{form}" }
   with_tool(() => make_and_inspect(job))
 }
 
