@@ -23,7 +23,7 @@ All lengths are in millimetres. A bar's length is measured along its middle and 
 
 | Give | For |
 |-|-|
-| `C300`, `S360`, … | Each form: its shape, and the scroll's overall length, which has to be at least 15 times the bar |
+| `C300`, `S360`, … | Each form: its shape, and the scroll's overall length, which has to be at least 15 times the bar for a C, and 20 times for an S |
 | `--width`, `--height` | The inside of the frame |
 | `--arch` | How much of the height is a round arch, up to half the width (0 by default) |
 | `--rail Y` | A level rail, Y above the inside bottom, which ends at the sides or the arch |

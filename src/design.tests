@@ -32,7 +32,7 @@ test "a gap that's barely over the limit is closed too, if a scroll fits in it e
   (width, height) = (rng.between(400, 800), rng.between(400, 800))
   frame = Frame { width, height, rise: rng.below(2) * rng.below(width / 2) }
   limit = widest_in(Gate.new(frame, 6.0)) - rng.between(1, 6)
-  sizes = "{Shape.all[rng.below(2)].letter}{rng.between(100, 250)}"
+  sizes = "{fixtures.random_form(100, 250, 6.0, edit rng)}"
   expect gaps.marks_for(design(Order { ..order_of(sizes, limit), frame }), limit) == []
 }
 

@@ -15,6 +15,12 @@ pub fn smallest_form(shape: Shape, bar: Bar) -> Form {
   form
 }
 
+// A size that would be refused gives way to the smallest that isn't.
+pub fn random_form(low: Int, high: Int, bar: Bar, edit rng: random.Rng) -> Form {
+  shape = Shape.all[rng.below(2)]
+  Form { shape, size: max(rng.between(low, high), smallest_form(shape, bar).size) }
+}
+
 const plain_frame = Frame { width: 600, height: 800 }
 
 pub fn empty_gate() -> Gate { Gate.new(plain_frame, 6.0) }

@@ -91,7 +91,9 @@ test "a collar has no room beside a scroll or a frame that it doesn't hold" {
 
 test "a collar has no room between a curl and its tip, if the S is very tight" {
   (size, has_room) = each((90, false), (102, true))
-  var scroll = Form { shape: :s, size }.bend(6.0)
+
+  // A bar that's 5 mm thinner gives the same curve as a 6 mm bar would, if that were accepted.
+  var scroll = Form { shape: :s, size: size - 5 }.bend(1.0)
   scroll.move(0.0, point(150.0, 400.0))
   turn = scroll.arcs[each(3, 10)]
   outward = (turn.from + turn.to).normalize_or_zero()

@@ -87,7 +87,7 @@ fn Options.frame(self) -> Frame {
 fn main() -> u8 {
   options = cli.read<Options>("scrollwork") catch e { return cli.report(e) }
   if options.forms.first_where(form => not form.can_bend(options.bar)) is some(tight) {
-    least = scrolls.least_size(options.bar)
+    least = tight.shape.least_size(options.bar)
     return io.report(
       2,
       "scrollwork: {tight} is too tight for this bar, which needs a size of {least} or more",

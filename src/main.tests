@@ -135,7 +135,7 @@ test "a wrong order is refused, with the reason" with scenarios {
   })
 }
 
-test "a scroll of just 15 bars is accepted, and a refusal names that size" with scenarios {
+test "a C of just 15 bars is accepted, and a refusal names that size" with scenarios {
   with_tool(() => {
     expect run("C249 --bar 16.6").exit_code == 0
     expect run("C248 --bar 16.6").stderr.contains("needs a size of 249 or more")
@@ -490,12 +490,12 @@ const odd_jobs: List<Job> = [
   Job { width: 1200, height: 200, arch: 200, bar: 10.0, gap: 60, sizes: "C150" },
   Job { width: 240, height: 1500, arch: 1, bar: 6.35, gap: 90, sizes: "S250" },  // a narrow panel
   // no gap is small enough
-  Job { width: 600, height: 600, arch: 0, bar: 6.0, gap: 1, sizes: "C300 S90" },
+  Job { width: 600, height: 600, arch: 0, bar: 6.0, gap: 1, sizes: "C300 S120" },
   // the tightest curls
-  Job { width: 800, height: 800, arch: 0, bar: 12.0, gap: 60, sizes: "C180 S180" },
-  Job { width: 100, height: 120, arch: 30, bar: 1.0, gap: 12, sizes: "C40 S15" },  // a model
+  Job { width: 800, height: 800, arch: 0, bar: 12.0, gap: 60, sizes: "C180 S240" },
+  Job { width: 100, height: 120, arch: 30, bar: 1.0, gap: 12, sizes: "C40 S20" },  // a model
   // collars close to the tips
-  Job { width: 448, height: 502, arch: 173, bar: 6.0, gap: 23, sizes: "C658 S274 S90 C90" },
+  Job { width: 448, height: 502, arch: 173, bar: 6.0, gap: 23, sizes: "C658 S274 S120 C90" },
   // curls in curls
   Job { width: 1300, height: 1100, arch: 0, bar: 6.0, gap: 120, sizes: "C1000 C110" },
   // scrolls that rest on a large curl's tip
@@ -533,7 +533,7 @@ test "the drawing of a random job keeps every rule" with scenarios {
     arch: rng.below(2) * rng.below(min(height, width / 2)),
     bar: F64(rng.between(8, 16)) / 2.0,
     gap: rng.between(40, 200),
-    sizes: "C{rng.between(120, 450)} S{rng.between(120, 300)}",
+    sizes: "C{rng.between(120, 450)} S{rng.between(160, 300)}",
   }
 
   with_tool(() => make_and_inspect(job))
@@ -596,7 +596,7 @@ test "the drawing of a random job with rails and uprights keeps every rule" with
     arch,
     bar: F64(rng.between(8, 16)) / 2.0,
     gap: rng.between(40, 120),
-    sizes: "C{rng.between(120, 300)} S{rng.between(120, 240)}",
+    sizes: "C{rng.between(120, 300)} S{rng.between(160, 240)}",
     rails: frame.rails.map(y => Int(y)),
     rail_size: frame.rail_size,
     uprights: frame.uprights.map(upright => (Int(upright.x), Int(upright.low), Int(upright.high))),

@@ -1,7 +1,7 @@
 import random
 import ./arcs { point }
+import ./fixtures
 import ./gates { Gate }
-import ./scrolls { Form, Shape }
 
 // Measures every place, and returns the gaps that are over the limit.
 fn all_over(survey: Survey, limit: Length) -> List<Gap> {
@@ -34,7 +34,7 @@ test "it finds the widest gap that's left, as measuring every place does" {
       or not left.any(gap => gap.x == 0 and gap.width == found.width)
       or scrolls > 0
     if scrolls < 3 and rng.chance(0.3) {
-      var scroll = Form { shape: Shape.all[rng.below(2)], size: rng.between(15, 30) }.bend(1.0)
+      var scroll = fixtures.random_form(15, 30, 1.0, edit rng).bend(1.0)
       scroll.move(rng.float() * 7.0, found.centre() + point(2.0, 0.0))
       survey.add(scroll)
       scrolls += 1

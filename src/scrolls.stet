@@ -7,9 +7,11 @@ pub type Length = Int where 1 <= it <= 10_000
 // The thickness of the bar, as seen from the front of the gate.
 pub type Bar = F64 where 1.0 <= it <= 100.0, "must be from 1 to 100"
 
-pub table Shape | letter: Str {
-  c             | "C"
-  s             | "S"
+// In a scroll of fewer bar thicknesses than its least, a collar would have too little room between
+// the turns of a curl. An S has smaller curls than a C of its size.
+pub table Shape | letter: Str | least_bars: F64 {
+  c             | "C"         | 15.0
+  s             | "S"         | 20.0
 }
 
 // The size is the scroll's greatest length, over the outside of the bar.
@@ -28,17 +30,14 @@ pub Form is FromText {
   }
 }
 
-// In a scroll of fewer bar thicknesses than this, no collar could pass between the turns of a curl.
-const least_size_in_bars = 15.0
-
-// Returns the size of the smallest scroll that can be bent from the bar.
-pub fn least_size(bar: Bar) -> F64 {
+// Returns the size of the smallest scroll of this shape that can be bent from the bar.
+pub fn Shape.least_size(self, bar: Bar) -> F64 {
   // A product such as 15 * 16.6 comes out a hair too high, but 249 / 15 rounds just as 16.6 did.
-  size = (least_size_in_bars * bar).floor()
-  if size / least_size_in_bars >= bar { size } else { size + 1.0 }
+  size = (@least_bars * bar).floor()
+  if size / @least_bars >= bar { size } else { size + 1.0 }
 }
 
-pub fn Form.can_bend(self, bar: Bar) -> Bool { F64(@size) >= least_size(bar) }
+pub fn Form.can_bend(self, bar: Bar) -> Bool { F64(@size) >= @shape.least_size(bar) }
 
 // The radius and the degrees of each arc, from the middle of a scroll to its tip.
 table curl(shape: Shape) -> [(F64, F64); 7] {

@@ -31,21 +31,24 @@ test "a scroll's size is its greatest length over the outside of the bar" {
   }
 }
 
-test "a form can be bent just if it's 15 bars or more, for any bar that's given to a micron" {
+test "a C needs just 15 bars and an S just 20, for any bar that's given to a micron" {
+  (shape, bars) = each((Shape.c, 15), (Shape.s, 20))
   for microns in 1000..=100_000 {
     bar = "{microns / 1000}.{(microns % 1000).zero_pad(3)}".to_float() else panic("it's a number")
-    least = (15 * microns).ceil_div(1000)
-    expect Form { shape: :c, size: least }.can_bend(bar)
-    expect not Form { shape: :c, size: least - 1 }.can_bend(bar)
+    least = (bars * microns).ceil_div(1000)
+    expect Form { shape, size: least }.can_bend(bar)
+    expect not Form { shape, size: least - 1 }.can_bend(bar)
   }
 }
 
 test "the tightest scroll leaves room for a collar between its turns" {
-  shape = each(Shape.all)
-  expect not Form { shape, size: 149 }.can_bend(10.0)
-  turns = Form { shape, size: 150 }.bend(10.0).arcs
+  (shape, size) = each((Shape.c, 150), (Shape.s, 200))
+  expect not Form { shape, size: size - 1 }.can_bend(10.0)
+  turns = Form { shape, size }.bend(10.0).arcs
+
+  // From the middle of one turn to the next, that's a bar, a lip and a quarter of a bar to spare.
   for i in 0..turns.size {
-    for j in i + 4..turns.size { expect turns[i].distance_to_arc(turns[j]) > 14.0 }
+    for j in i + 4..turns.size { expect turns[i].distance_to_arc(turns[j]) > 16.0 }
   }
 }
 

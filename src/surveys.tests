@@ -1,6 +1,5 @@
 import random
-import ./fixtures { divided, empty_gate, two_pair_gate }
-import ./scrolls { Form, Shape }
+import ./fixtures { divided, empty_gate, random_form, two_pair_gate }
 
 test "a width is rounded up, unless it's a whole millimetre" {
   survey = Survey.of(empty_gate())
@@ -23,7 +22,7 @@ fn scattered(members: Int, edit rng: random.Rng) -> (Survey, List<Scroll>) {
   bar = F64(rng.between(1, 12))
   var survey = Survey.of(Gate.new(frame, bar)), all = List<Scroll>()
   for _ in 0..rng.below(12) {
-    var scroll = Form { shape: Shape.all[rng.below(2)], size: rng.between(180, 400) }.bend(bar)
+    var scroll = random_form(180, 400, bar, edit rng).bend(bar)
     scroll.move(rng.float() * 7.0, point(F64(rng.below(width / 2)), F64(rng.below(height))))
     survey.add(scroll)
     all.push(scroll)
