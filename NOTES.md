@@ -1,7 +1,7 @@
 # Notes
 
 ## Open questions
-None.
+- Does the quarter of a bar beyond a lip (rule 13) apply at the lip's corners too? From a collar's own curls, it's kept across the lip's whole width. From other iron, it's kept straight beyond the middle of the lip, and a third bar that passes at a slant may come within 0.15 bars (0.9 mm on the usual bar) of a rounded corner. That's left as it is, since asking more would change about one in twenty crowded designs, and accepted jobs have to keep their drawings.
 
 ## Rules that must always hold
 1. Scrolls may touch, but never overlap each other, the frame, a rail or an upright.
@@ -16,6 +16,7 @@ None.
 10. No draft that was tried is better than the one that's kept. A draft with scrolls is better than an empty one. Then the better is the one whose widest gap, as listed, is less, then the one with fewer marks, and then the earlier. Drafts are compared before anything is left out.
 11. With `--omit`, every scroll and collar that's drawn is exactly where it is without it, and the list's count of scrolls left out is how many fewer the drawing has.
 12. `--omit` never leaves out a scroll that the smith didn't point at, other than its twin. If what's left would break rule 2 or 3, it's refused.
+13. On every form that's accepted, each collar has a quarter of a bar to spare beyond each lip, even from the other turns of its own curls.
 
 ## Other rules
 - A gap is the diameter of the ball that passes through the gate, and collars don't count toward closing it. A ball of exactly the limit isn't over it.
@@ -26,8 +27,8 @@ None.
 - `-o` is for a file, and not a pipe.
 - A scroll never crosses the centre line, so a hole there can be too small for a pair even though one scroll would fit.
 - The search leaves about 0.05 mm between touching bars (0.1 mm between twins), so that rounding can't make the drawing overlap. Bars more than 0.2 mm apart are never fastened.
-- A collar only goes where two bars run side by side. A placement is refused if a collar would clash with another collar, with a third bar, or with the tip of a curl that it holds, as can happen on an S of under 17 bars. Nor may a collar's middle be within 1.6 bars of the end of a bar that it holds.
-- A collar keeps a quarter of a bar to spare beyond each lip. So one round a rail or an upright needs 0.6 bars clear behind it, and always 1.6 bars from where the scroll touches. Every touch takes a collar, so no scroll rests on a rail or an upright that has less room than that behind it.
+- A collar only goes where two bars run side by side. A placement is refused if a collar would clash with another collar, with a third bar, or with another turn of a curl that it holds. Nor may a collar's middle be within 1.6 bars of the end of a bar that it holds.
+- For its lip and the room beyond, a collar round a rail or an upright needs 0.6 bars clear behind it, and always 1.6 bars from where the scroll touches. Every touch takes a collar, so no scroll rests on a rail or an upright that has less room than that behind it.
 - Uprights on opposite sides of a rail don't touch, even at the same X. An end sits wholly on its rail even if its corner just meets the arch. `--upright X` and `--upright X:0-HEIGHT` are the same upright, and a negative X is refused.
 - A rail is listed as one whole piece, even where an upright passes through it.
 - A scroll is only added if it narrows a gap that's over the limit. So a frame with no such gap stays empty, and a form may go unused.

@@ -76,8 +76,9 @@ pub type Gate {
   claim every i in 0..@scrolls.size { reaches_frame(@collars, i, none) }
   // That's still so if any one collar is cut, so nothing can swing.
   claim every i in 0..@scrolls.size { survives_any_cut(@collars, i) }
-  // Each collar is clear of the other collars, of the iron that it doesn't hold, and of the tips of
-  // the scrolls that it does. That's so on both sides of any member that it goes round.
+  // Each collar is clear of the other collars, of the iron that it doesn't hold, and of the ends
+  // and other turns of the scrolls that it does. That's so on both sides of any member that it goes
+  // round.
   claim every i, collar in @collars {
     every j in 0..i { not collars_clash(collar, @collars[j], @bar) }
   }
@@ -206,20 +207,19 @@ spec fn is_anchored_twice(right: Int, collars: [Collar]) -> Bool {
 pub fn collar_lip(bar: Bar) -> F64 { 0.35 * bar }
 pub fn collar_half_width(bar: Bar) -> F64 { 0.8 * bar }
 
-// Whether a collar would lie on a tip of a scroll that it holds. On a large curl it could hang off
-// the end of the bar, and in the tightest S, the tip comes closer to the turn around it than a
-// collar's lip is thick.
-fn catches_tip(scroll: Scroll, collar: Collar, bar: Bar) -> Bool {
+// Whether a scroll leaves too little room for a collar that holds it. The collar could hang off the
+// end of the bar, or have another turn of the curl within a quarter of a bar beyond a lip.
+fn cramps_collar(scroll: Scroll, collar: Collar, bar: Bar) -> Bool {
   if scroll.bar_ends().any(end => distance(end, collar.at) < collar_radius(bar)) { return true }
 
-  to_end = collar.across * (bar + collar_lip(bar))
+  to_end = collar.across * (bar + collar_lip(bar) + bar / 4.0)
   step = collar.across.perpendicular() * (collar_half_width(bar) / 4.0)
 
-  // This tries nine points along each end. Iron that reaches between two of them comes within a
-  // hundredth of a bar of one.
+  // This tries nine points along each end of that room. Iron that reaches between two of them
+  // comes within a hundredth of a bar of one.
   for end in [collar.at + to_end, collar.at - to_end] {
     for i in -4..=4 {
-      if scroll.distance_to_tips(end + step * F64(i)) < 0.51 * bar { return true }
+      if scroll.distance_to(end + step * F64(i)) < 0.51 * bar { return true }
     }
   }
 
@@ -266,7 +266,7 @@ spec fn Collar.is_clear_of_iron(
     and (every member in members { @member == member or not is_member_in_way(member, self, bar) })
     and every index, scroll in scrolls {
       if @holds(index) {
-        not catches_tip(scroll, @meeting(index), bar)
+        not cramps_collar(scroll, @meeting(index), bar)
       } else {
         not is_in_way(scroll, self, bar)
       }
@@ -283,7 +283,7 @@ fn Collar.has_room(self, frame: Frame, bar: Bar, scrolls: [Scroll]) -> Bool {
 
   for index, scroll in scrolls {
     is_blocked = if @holds(index) {
-      catches_tip(scroll, @meeting(index), bar)
+      cramps_collar(scroll, @meeting(index), bar)
     } else {
       is_in_way(scroll, self, bar)
     }

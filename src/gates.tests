@@ -90,15 +90,51 @@ test "a collar has no room beside a scroll or a frame that it doesn't hold" {
 }
 
 test "a collar has no room between a curl and its tip, if the S is very tight" {
-  (size, has_room) = each((90, false), (102, true))
+  (size, has_room) = each((90, false), (102, false), (120, true))
 
   // A bar that's 5 mm thinner gives the same curve as a 6 mm bar would, if that were accepted.
   var scroll = Form { shape: :s, size: size - 5 }.bend(1.0)
   scroll.move(0.0, point(150.0, 400.0))
   turn = scroll.arcs[each(3, 10)]
   outward = (turn.from + turn.to).normalize_or_zero()
-  collar = Collar { at: turn.at(outward) + outward * 3.0, across: -outward, scroll: 0, other: 1 }
-  expect collar.has_room(empty_gate().frame, 6.0, [scroll]) == has_room
+  expect has_room_outside(scroll, turn, outward) == has_room
+}
+
+// Whether a collar has room on the outer face of one of the scroll's arcs.
+fn has_room_outside(scroll: Scroll, arc: arcs.Arc, spoke: Point) -> Bool {
+  collar = Collar { at: arc.at(spoke) + spoke * 3.0, across: -spoke, scroll: 0, other: 1 }
+  collar.has_room(empty_gate().frame, 6.0, [scroll])
+}
+
+// Tries a collar wherever the tightest curl, which is over 30 mm across, could rest on the scroll.
+fn takes_collars_all_round(take scroll: Scroll) -> Bool {
+  scroll.move(0.0, point(150.0, 400.0))
+  for arc in scroll.arcs[1..13] {
+    for step in 0..=100 {
+      spoke = arc.from.mix(arc.to, F64(step) / 100.0).normalize_or_zero()
+      can_rest = scroll.distance_to(arc.at(spoke) + spoke * 18.0) > 17.99
+      if can_rest and not has_room_outside(scroll, arc, spoke) { return false }
+    }
+  }
+
+  true
+}
+
+test "a collar has room all round the outside of any form that's accepted, but not of an S116" {
+  var form = fixtures.smallest_form(each(Shape.all), 6.0)
+  form.size += each(0, 1, 2, 5, 10, 30, 100)
+  expect takes_collars_all_round(form.bend(6.0))
+  expect not takes_collars_all_round(Form { shape: :s, size: 116 - 5 }.bend(1.0))
+}
+
+// Only the tip of a larger scroll could reach in there. On a C90, there'd be 1.3 mm to spare.
+test "a collar has no room between the two curls of the tightest C" {
+  (size, has_room) = each((90, false), (95, true))
+  var scroll = Form { shape: :c, size }.bend(6.0)
+  scroll.move(0.0, point(150.0, 400.0))
+  turn = scroll.arcs[10]
+  expect has_room_outside(scroll, turn, turn.from.mix(turn.to, 0.85).normalize_or_zero())
+    == has_room
 }
 
 test "a collar can't hang off the end of a bar" {

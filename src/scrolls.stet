@@ -120,11 +120,6 @@ pub fn Scroll.runs_clockwise(self, index: Int) -> Bool {
   (@form.shape is :s and index < @arcs.size / 2) != @is_flipped
 }
 
-// Returns the distance from a point to the innermost arc of either curl.
-pub fn Scroll.distance_to_tips(self, p: Point) -> F64 {
-  min(@arcs[0].distance_to(p), @arcs[@arcs.size - 1].distance_to(p))
-}
-
 // Returns the two places where the bar is cut off.
 pub fn Scroll.bar_ends(self) -> [Point; 2] {
   last = @arcs.size - 1

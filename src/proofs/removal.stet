@@ -173,7 +173,7 @@ proof fn collar_keeps_its_room(
 
   prove every index, scroll in scrolls {
     if moved.holds(index) {
-      not catches_tip(scroll, moved.meeting(index), bar)
+      not cramps_collar(scroll, moved.meeting(index), bar)
     } else {
       not is_in_way(scroll, moved, bar)
     }
