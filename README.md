@@ -97,11 +97,11 @@ The proofs stop short of two things, which are only tested:
 **Checked as each pair is added, and proved to stay true** in both halves, whatever is added or left out later (src/gates.stet and src/removal.stet):
 - No scroll overlaps the frame, a rail, an upright or another scroll.
 - The iron touches at every collar, to within 0.2 mm.
-- Every collar has room, on both sides of any rail or upright that it goes round. It's clear of the other collars, of the iron that it doesn't hold, and of the tips of the curls that it does.
+- Every collar has room, on both sides of any rail or upright that it goes round. It's clear of the other collars, of the iron that it doesn't hold, and of the ends and other turns of the curls that it does. That this room comes to a quarter of a bar beyond each lip is measuring, and so is only tested.
 - Each scroll has two collars that are at least a third of its size apart.
-- A chain of collars leads from each scroll to the frame, a rail or an upright.
+- A chain of collars leads from each scroll to the frame, a rail or an upright, and one still does if any one collar is cut.
 
-The last two are checked again when pairs are left out. They don't promise that nothing can swing: after `--omit`, scrolls that hold each other may hang together on a single collar, with no warning.
+The last two are checked again when pairs are left out. They don't promise that the two collars that hold a group of scrolls are far apart.
 
 **Proved:**
 - Each scroll has a twin, which is its mirror image, and their collars mirror each other. Twins share one collar where they're fastened to each other or round a middle upright. Only a collar round a middle upright holds three bars.
@@ -112,8 +112,8 @@ The last two are checked again when pairs are left out. They don't promise that 
 - Wherever a ball over the limit passes, its centre is inside a mark that's at least as wide. Every mark is a gap that was measured as over the limit, and the marks mirror each other. This is proved for balls centred on a 0.05 mm grid. It trusts a shortcut, by which one measurement rules out a whole patch. The shortcut is only tested, and so is the measure's accuracy of 0.1 mm in both halves.
 - The search stops just when a draft has no gap over the limit, or the drafts run out. It keeps the best that it tried, by the order above, and keeps an empty one only if all were empty.
 - `--omit` takes out just the pairs that are nearest its points, the first in a tie, and just the collars that hold them. Every other scroll and collar stays exactly where it was. The list's count of scrolls left out is only tested.
-- Given points inside the frame, `--omit` is refused just when there are no scrolls, or when one that's left would lack its two collars or its chain to the frame. Which scrolls the refusal names is only tested.
+- Given points inside the frame, `--omit` is refused just when there are no scrolls, or when one that's left would lack its two collars or its chain to the frame, or would hang on one collar. Which scrolls the refusal names is only tested.
 
-**Also only tested:** that a good pair is accepted, that a collar lies across its bars and they run right through it, that an opening gets one mark if one covers it, the lengths of rails and uprights, and how well the search fills a frame.
+**Also only tested:** that a good pair is accepted, that a form is refused just when it's too tight, that a collar lies across its bars and they run right through it, that an opening gets one mark if one covers it, the lengths of rails and uprights, and how well the search fills a frame.
 
-src/inspection.tests reads saved drawings back, and measures them with none of the program's geometry. It looks at the view, the frame, the rails and the uprights, at each scroll's thickness, shape and size, at overlaps and symmetry, at whether each collar goes round its bars and has room, and at every line of the list. It also rolls a ball over the whole gate, to check the gaps and their marks to within 0.1 mm. For `--omit`, it rubs the pairs out of the whole drawing, and expects just what's left, or a refusal if that has a loose scroll.
+src/inspection.tests reads saved drawings back, and measures them with none of the program's geometry. It looks at the view, the frame, the rails and the uprights, at each scroll's thickness, shape and size, at overlaps and symmetry, at whether each collar goes round its bars and has room beyond its lips, and at every line of the list. It cuts each collar in turn, to see that no scroll comes free. It also rolls a ball over the whole gate, to check the gaps and their marks to within 0.1 mm. For `--omit`, it rubs the pairs out of the whole drawing, and expects just what's left, or a refusal that names just the loose scrolls.
