@@ -101,8 +101,6 @@ proof fn pair_survives_cut(collars: [Collar], right: Size, cut: Int?) {
     if cut != at and collar.anchors(right) { chain_grows(collars, cut, at, collar.scroll) }
   }
 
-  prove reaches_frame(collars, right, cut) or reaches_frame(collars, right + 1, cut)
-
   twin = if reaches_frame(collars, right, cut) { right + 1 } else { right }
   prove every at, collar in collars {
     if cut != at and collar.holds(twin) { reaches_frame(collars, twin, cut) }
@@ -147,9 +145,7 @@ proof fn anchored_pair_is_firm(collars: [Collar], more: [Collar], right: Size) {
   prove every cut in 0..more.size {
     every i in 0..right + 2 { reaches_frame(more, i, cut) }
   } by {
-    prove every j in 0..right { reaches_frame(collars, j, cut_among(collars, cut)) }
     chains_are_kept(collars, more, cut)
-    prove every j in 0..right { reaches_frame(more, j, cut) }
     pair_survives_cut(more, right, cut)
   }
 }
