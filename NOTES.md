@@ -1,6 +1,7 @@
 # Notes
 
 ## Open questions
+- Should a C need a little more than 15 bars? Between the two curls of the tightest C, a collar can have as little as 0.22 bars to spare, which breaks rule 13. For now the C is accepted, and just that placement is refused. So rule 13 outranks keeping every accepted job's drawing, in the few jobs that would have had such a collar, such as `--width 404 --height 408 --arch 193 --bar 3 --gap 22 --drafts 1 --seed 2841 C45 C196 S83`.
 - Does the quarter of a bar beyond a lip (rule 13) apply at the lip's corners too? From a collar's own curls, it's kept across the lip's whole width. From other iron, it's kept straight beyond the middle of the lip, and a third bar that passes at a slant may come within 0.15 bars (0.9 mm on the usual bar) of a rounded corner. That's left as it is, since asking more would change about one in twenty crowded designs, and accepted jobs have to keep their drawings.
 
 ## Rules that must always hold
@@ -27,7 +28,7 @@
 - `-o` is for a file, and not a pipe.
 - A scroll never crosses the centre line, so a hole there can be too small for a pair even though one scroll would fit.
 - The search leaves about 0.05 mm between touching bars (0.1 mm between twins), so that rounding can't make the drawing overlap. Bars more than 0.2 mm apart are never fastened.
-- A collar only goes where two bars run side by side. A placement is refused if a collar would clash with another collar, with a third bar, or with another turn of a curl that it holds. Nor may a collar's middle be within 1.6 bars of the end of a bar that it holds.
+- A collar only goes where two bars run side by side. A placement is refused if a collar would clash with another collar, with a third bar, or come within a quarter of a bar of another turn of a curl that it holds, as can happen between the two curls of a C of barely 15 bars. Nor may a collar's middle be within 1.6 bars of the end of a bar that it holds.
 - For its lip and the room beyond, a collar round a rail or an upright needs 0.6 bars clear behind it, and always 1.6 bars from where the scroll touches. Every touch takes a collar, so no scroll rests on a rail or an upright that has less room than that behind it.
 - Uprights on opposite sides of a rail don't touch, even at the same X. An end sits wholly on its rail even if its corner just meets the arch. `--upright X` and `--upright X:0-HEIGHT` are the same upright, and a negative X is refused.
 - A rail is listed as one whole piece, even where an upright passes through it.

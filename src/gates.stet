@@ -213,13 +213,14 @@ fn cramps_collar(scroll: Scroll, collar: Collar, bar: Bar) -> Bool {
   if scroll.bar_ends().any(end => distance(end, collar.at) < collar_radius(bar)) { return true }
 
   to_end = collar.across * (bar + collar_lip(bar) + bar / 4.0)
-  step = collar.across.perpendicular() * (collar_half_width(bar) / 4.0)
-
-  // This tries nine points along each end of that room. Iron that reaches between two of them
-  // comes within a hundredth of a bar of one.
   for end in [collar.at + to_end, collar.at - to_end] {
-    for i in -4..=4 {
-      if scroll.distance_to(end + step * F64(i)) < 0.51 * bar { return true }
+    // This walks along the end of that room, as far at a time as the nearest iron allows. Even the
+    // least step is so short that only a sliver, too thin to draw, could reach in unseen.
+    var along = -collar_half_width(bar)
+    while along <= collar_half_width(bar) {
+      space = scroll.distance_to(end + collar.across.perpendicular() * along) - bar / 2.0
+      if space < 0.0 { return true }
+      along += max(space, bar / 200.0)
     }
   }
 

@@ -127,7 +127,7 @@ test "a collar has room all round the outside of any form that's accepted, but n
   expect not takes_collars_all_round(Form { shape: :s, size: 116 - 5 }.bend(1.0))
 }
 
-// Only the tip of a larger scroll could reach in there. On a C90, there'd be 1.3 mm to spare.
+// A larger scroll can reach in there, though it seldom does. On a C90, there'd be 1.3 mm to spare.
 test "a collar has no room between the two curls of the tightest C" {
   (size, has_room) = each((90, false), (95, true))
   var scroll = Form { shape: :c, size }.bend(6.0)

@@ -523,6 +523,28 @@ test "the drawing of a job with the smallest form that's accepted keeps every ru
   with_tool(() => make_and_inspect(job))
 }
 
+// The best placement has a collar between the curls of a C96, with 0.246 bars to spare.
+test "a collar that's barely short of room from its own curl isn't used" with scenarios {
+  set_time_limit(120s)
+  job = Job { width: 900, height: 956, arch: 0, bar: 6.35, gap: 39, sizes: "C96 C407 C203" }
+  with_tool(() => {
+    done = make(job, " --seed 1741")
+    expect done.exit_code == 0
+    inspect(job, read_file("gate.svg") else panic("it was saved"), done.stdout)
+  })
+}
+
+// This one is between the curls of a C90, with 0.253 bars to spare.
+test "a collar that barely has room from its own curl is used" with scenarios {
+  set_time_limit(120s)
+  frame =
+    "--width 851 --height 795 --arch 332 --rail 387 --rail-size 22 --upright 0 --upright-size 13"
+  with_tool(() => {
+    picture = drawing_for("{frame} --gap 30 --drafts 1 --seed 1013 C90 S380 S358")
+    expect picture.contains("class='collar' transform='translate(378.914 -68.794)")
+  })
+}
+
 test "the drawing of a random job keeps every rule" with scenarios {
   set_time_limit(120s)
   var rng = random.new(each(0..16))
