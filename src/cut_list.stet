@@ -102,8 +102,8 @@ fn member_lines(frame: Frame) -> Text {
 
 fn collar_line(gate: Gate) -> Text {
   collars = gate.collars
-  on_frame = collars.count(collar => collar.is_on_frame())
-  on_members = collars.count(collar => collar.member is not none)
+  on_frame = collars.count(collar => collar.support is :frame)
+  on_members = collars.count(collar => collar.support is :member(_))
   between = collars.size - on_frame - on_members
   members: Text = if gate.frame.has_members() { " {on_members} to rails and uprights," } else { "" }
   "Collars: {collars.size} ({on_frame} to the frame,{members} {between} between scrolls)"

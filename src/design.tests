@@ -154,8 +154,8 @@ test "README.md's gate has scrolls collared to a rail and a middle upright in al
   gate = design(Order { ..order_of("C110 C180 C300 S360"), frame })
   for member in frame.members() {
     var panels = Set<(Bool, Bool)>()
-    for collar in gate.collars.filter(one => one.member == member) {
-      for index in [collar.scroll, collar.other else collar.scroll] {
+    for collar in gate.collars.filter(one => one.support == :member(member)) {
+      for index in [collar.scroll, collar.other_scroll() else collar.scroll] {
         centre = gate.scrolls[index].centre
         panels.add((centre.x > 0.0, centre.y > 450.0))
       }

@@ -76,11 +76,12 @@ fn scroll_shape(scroll: Scroll) -> Html {
 
 // A collar is a band across its bars, which stands a little proud at each end.
 fn collar_shape(collar: Collar, bar: Bar) -> Html {
-  (at, behind, ahead) = match (collar.member, collar.other) {
-    (none, none) => (collar.at, frame_thickness(bar), bar)
-    (none, some(_)) => (collar.at, bar, bar)
-    (some(member), none) => (collar.at, member.thickness(), bar)
-    (some(_), some(_)) => (point(0.0, collar.at.y), collar.at.x + bar, collar.at.x + bar)
+  (at, behind, ahead) = match collar.support {
+    :frame => (collar.at, frame_thickness(bar), bar)
+    :member(member) if member.is_middle_upright() =>
+      (point(0.0, collar.at.y), collar.at.x + bar, collar.at.x + bar)
+    :member(member) => (collar.at, member.thickness(), bar)
+    :twin | :pair(_) => (collar.at, bar, bar)
   }
 
   (lip, side) = (gates.collar_lip(bar), gates.collar_half_width(bar))

@@ -10,26 +10,62 @@ import ./scrolls { Bar, Form, Scroll }
 // A collar's middle is this close to the face of each bar that it holds, in millimetres.
 pub const touch_tolerance = 0.1
 
-// What a scroll is fastened to. Its twin is its own mirror image.
-pub type Support = frame | member(Member) | twin | pair(Size)
+// What a scroll is fastened to.
+pub type Support =
+  | frame
+  | member(Member)  // a rail or an upright
+  | twin            // its own mirror image
+  | pair(Size)      // the scroll of that pair that's in the same half of the gate
+
+// Twins touch a middle upright on opposite faces, and one collar goes round all three bars.
+fn Support.is_middle_upright(self) -> Bool {
+  self is :member(member) and member.is_middle_upright()
+}
+
+// Whether both twins are fastened here, by one collar.
+fn Support.is_shared(self) -> Bool { self is :twin or @is_middle_upright() }
+
+// Whether it stays in place without the help of any collar.
+fn Support.is_fixed(self) -> Bool {
+  match self {
+    :frame | :member(_) => true
+    :twin | :pair(_) => false
+  }
+}
+
+fn Support.mirrored(self) -> Support {
+  if self is :member(member) { :member(member.mirrored()) } else { self }
+}
 
 // `at` is where the iron touches, and `across` is the unit vector from the support to the scroll.
 pub data Fastening { at: Point, across: Point, support: Support }
 
-// Whether both twins are fastened here, by one collar.
-fn Fastening.is_shared(self) -> Bool {
-  @support is :twin or @support is :member(member) and member.is_middle_upright()
-}
-
 // A pair is given by its right scroll and that one's fastenings. The left is their mirror image.
 pub data Pair { right: Scroll, fastenings: List<Fastening> }
 
-// A fastening in the whole gate. It holds one of the gate's scrolls to another scroll or to a
-// member, or to the frame if it has neither. It has both where twins meet a middle upright. `at` is
-// where the scroll touches, and `across` leads from there to the scroll.
-pub data Collar { at: Point, across: Point, scroll: Int, other: Int?, member: Member? = none }
+// A collar fastens a scroll to its support. `at` is where they touch, and `across` is the unit
+// vector from there to the scroll. `scroll` is an index among the gate's scrolls, where pair n has
+// its right one at 2n and its left one at 2n + 1.
+pub data Collar { at: Point, across: Point, scroll: Int, support: Support }
 
-pub fn Collar.is_on_frame(self) -> Bool { @other is none and @member is none }
+fn twin_of(index: Int) -> Int {
+  if index % 2 == 0 { index + 1 } else { index - 1 }
+}
+
+// Returns the index of the second scroll in the collar, if it holds two.
+pub fn Collar.other_scroll(self) -> Int? {
+  if @support is :pair(pair) { return 2 * pair + @scroll % 2 }
+  if @support.is_shared() { twin_of(@scroll) } else { none }
+}
+
+fn Collar.mirrored(self) -> Collar {
+  Collar {
+    at: mirror(@at),
+    across: mirror(@across),
+    scroll: twin_of(@scroll),
+    support: @support.mirrored(),
+  }
+}
 
 pub type Refusal =
   | out_of_bounds
@@ -108,14 +144,16 @@ fn is_on_face(at: Point, scroll: Scroll, bar: Bar) -> Bool {
   (scroll.distance_to(at) - bar / 2.0).abs() <= touch_tolerance
 }
 
-fn Collar.holds(self, index: Int) -> Bool { @scroll == index or @other == index }
+fn Collar.holds(self, index: Int) -> Bool { @scroll == index or @other_scroll() == index }
 
-fn Collar.is_between_twins(self) -> Bool { @other is some(other) and other / 2 == @scroll / 2 }
+spec fn Collar.is_between_twins(self) -> Bool {
+  @other_scroll() is some(other) and other / 2 == @scroll / 2
+}
 
 // Returns the collar as it meets the scroll at `index`. Twins touch a middle upright on opposite
 // faces, and all other bars touch each other.
 fn Collar.meeting(self, index: Int) -> Collar {
-  if @member is none or @scroll == index { return self }
+  if @scroll == index or not @support.is_middle_upright() { return self }
   Collar { ..self, at: mirror(@at), across: mirror(@across) }
 }
 
@@ -124,20 +162,22 @@ spec fn is_mirror_image(a: Collar, b: Collar) -> Bool {
 }
 
 spec fn joins_only_twins_across_member(collar: Collar) -> Bool {
-  member = collar.member else return true
-  collar.other is none or collar.is_between_twins() and member.is_middle_upright()
+  :member(member) = collar.support else return true
+  collar.other_scroll() is none or collar.is_between_twins() and member.is_middle_upright()
 }
 
 fn Collar.touches(self, frame: Frame, bar: Bar, scrolls: [Scroll]) -> Bool {
   if not @touches_scroll(@scroll, bar, scrolls) { return false }
-  if @other is some(other) and (other == @scroll or not @touches_scroll(other, bar, scrolls)) {
+  if @other_scroll() is some(other)
+      and (other == @scroll or not @touches_scroll(other, bar, scrolls)) {
     return false
   }
 
-  match @member {
-    some(member) => is_on_member(@at, @across, member, frame)
-    none if @other is none => frame.clearance(@at).abs() <= touch_tolerance
-    none => not @is_between_twins() or @at.x == 0.0
+  match @support {
+    :frame => frame.clearance(@at).abs() <= touch_tolerance
+    :member(member) => is_on_member(@at, @across, member, frame)
+    :twin => @at.x == 0.0
+    :pair(_) => true
   }
 }
 
@@ -183,9 +223,10 @@ spec fn hangs_on_two(index: Int, form: Form, collars: [Collar]) -> Bool {
 // Whether this fastens the pair whose right scroll is at `right` to the frame, a member or a scroll
 // of an earlier pair.
 fn Collar.anchors(self, right: Int) -> Bool {
-  @scroll / 2 == right / 2 and match (@member, @other) {
-    (none, some(other)) => other < right
-    else => true
+  @scroll / 2 == right / 2 and match @support {
+    :frame | :member(_) => true
+    :twin => false
+    :pair(pair) => pair < right / 2
   }
 }
 
@@ -234,8 +275,8 @@ pub fn collar_radius(bar: Bar) -> F64 { 1.6 * bar }
 // its far end. What's between them lies on the member, where nothing can get without meeting one.
 fn Collar.any_centre(self, bar: Bar, test: fn(Point) -> Bool) -> Bool {
   if test(@at) { return true }
-  member = @member else return false
-  behind = member.thickness() + if @other is none { 0.0 } else { bar }
+  :member(member) = @support else return false
+  behind = member.thickness() + if member.is_middle_upright() { bar } else { 0.0 }
   behind > bar and test(@at - @across * (behind - bar))
 }
 
@@ -263,8 +304,10 @@ spec fn Collar.is_clear_of_iron(
   bar: Bar,
   scrolls: [Scroll],
 ) -> Bool {
-  (@other is none and @member is none or not is_frame_in_way(frame, self, bar))
-    and (every member in members { @member == member or not is_member_in_way(member, self, bar) })
+  (@support is :frame or not is_frame_in_way(frame, self, bar))
+    and (every member in members {
+      @support == :member(member) or not is_member_in_way(member, self, bar)
+    })
     and every index, scroll in scrolls {
       if @holds(index) {
         not cramps_collar(scroll, @meeting(index), bar)
@@ -277,9 +320,9 @@ spec fn Collar.is_clear_of_iron(
 fn Collar.has_room(self, frame: Frame, bar: Bar, scrolls: [Scroll]) -> Bool {
   claim result == @is_clear_of_iron(frame, frame.members(), bar, scrolls)
 
-  if not @is_on_frame() and is_frame_in_way(frame, self, bar) { return false }
+  if @support is not :frame and is_frame_in_way(frame, self, bar) { return false }
   for member in frame.members() {
-    if @member != member and is_member_in_way(member, self, bar) { return false }
+    if @support != :member(member) and is_member_in_way(member, self, bar) { return false }
   }
 
   for index, scroll in scrolls {
@@ -419,24 +462,10 @@ fn Pair.collars(self, right: Size) -> List<Collar> {
   }
 
   var collars = List<Collar>()
-  for fastening in @fastenings {
-    Fastening { at, across, support } = fastening
-    member: Member? = if support is :member(held) { held } else { none }
-    other: Int? = match support {
-      :frame => none
-      :member(_) | :twin => if fastening.is_shared() { right + 1 } else { none }
-      :pair(index) => 2 * index
-    }
-
-    collars.push(Collar { at, across, scroll: right, other, member })
-    if fastening.is_shared() { continue }
-    collars.push(Collar {
-      at: mirror(at),
-      across: mirror(across),
-      scroll: right + 1,
-      other: other.map(index => index + 1),
-      member: member.map(held => held.mirrored()),
-    })
+  for Fastening { at, across, support } in @fastenings {
+    collar = Collar { at, across, scroll: right, support }
+    collars.push(collar)
+    if not support.is_shared() { collars.push(collar.mirrored()) }
   }
 
   collars

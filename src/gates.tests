@@ -11,7 +11,7 @@ test "twins share a collar, and other fastenings take one on each side" {
   expect gate.scrolls.map(scroll => scroll.centre.x) == [150.0, -150.0, 150.0, -150.0]
   expect gate.collars.map(collar => collar.at.x)
     == [0.0, 300.0, -300.0, 0.0, 300.0, -300.0, 150.0, -150.0]
-  expect gate.collars.map(collar => (collar.scroll, collar.other else -1))
+  expect gate.collars.map(collar => (collar.scroll, collar.other_scroll() else -1))
     == [(0, 1), (0, -1), (1, -1), (2, 3), (2, -1), (3, -1), (2, 0), (3, 1)]
 }
 
@@ -73,7 +73,7 @@ test "two collars can't be in one place" {
 // The claims measure room with these same functions, so these tests pin the distances. For a 6 mm
 // bar, a collar needs 9.6 mm all round.
 fn collar_at(x: F64, y: F64) -> Collar {
-  Collar { at: point(x, y), across: point(1.0, 0.0), scroll: 1, other: 2 }
+  Collar { at: point(x, y), across: point(1.0, 0.0), scroll: 1, support: :pair(1) }
 }
 
 test "collars clash if their circles overlap" {
@@ -102,7 +102,7 @@ test "a collar has no room between a curl and its tip, if the S is very tight" {
 
 // Whether a collar has room on the outer face of one of the scroll's arcs.
 fn has_room_outside(scroll: Scroll, arc: arcs.Arc, spoke: Point) -> Bool {
-  collar = Collar { at: arc.at(spoke) + spoke * 3.0, across: -spoke, scroll: 0, other: 1 }
+  collar = Collar { at: arc.at(spoke) + spoke * 3.0, across: -spoke, scroll: 0, support: :pair(1) }
   collar.has_room(empty_gate().frame, 6.0, [scroll])
 }
 
@@ -141,7 +141,7 @@ test "a collar can't hang off the end of a bar" {
   var scroll = Form { shape: :c, size: 1000 }.bend(6.0)
   scroll.move(0.0, point(600.0, 600.0))
   tip = scroll.arcs[13]
-  collar = Collar { at: tip.end() + tip.to * 3.0, across: -tip.to, scroll: 0, other: 1 }
+  collar = Collar { at: tip.end() + tip.to * 3.0, across: -tip.to, scroll: 0, support: :pair(1) }
   expect not collar.has_room(Frame { width: 2400, height: 1200 }, 6.0, [scroll])
 }
 
@@ -157,7 +157,7 @@ test "on a large scroll, a collar has room anywhere but near the ends of the bar
       along = arc.length() * F64(step) / 100.0
       spoke = arc.from.rotate(arcs.heading(along / arc.radius))
       at = arc.at(spoke) + spoke * (3.0 * face)
-      collar = Collar { at, across: spoke * -face, scroll: 0, other: 1 }
+      collar = Collar { at, across: spoke * -face, scroll: 0, support: :pair(1) }
       has_room = collar.has_room(Frame { width: 2400, height: 1200 }, 6.0, [scroll])
 
       // The collar reaches 4.8 mm along the bar each way.
@@ -188,9 +188,9 @@ test "a scroll may pass over the end of a short upright" {
 test "twins share one collar round a middle upright, and a pair of uprights takes two" {
   x = each(0, 100)
   (frame, pair) = beside_upright(x, each(1, 12, 100))
-  held = gate_of([pair], frame).collars.filter(collar => collar.member is not none)
-  expect held.filter_map(collar => collar.member) == frame.members()
-  expect held.map(collar => (collar.scroll, collar.other else -1))
+  held = gate_of([pair], frame).collars.filter(collar => collar.support is :member(_))
+  expect held.map(collar => collar.support) == frame.members().map(member => Support.member(member))
+  expect held.map(collar => (collar.scroll, collar.other_scroll() else -1))
     == if x == 0 { [(0, 1)] } else { [(0, -1), (1, -1)] }
 }
 
@@ -209,14 +209,14 @@ test "a middle upright is enough to link both twins to the frame" {
 }
 
 test "one collar round a middle upright is only one anchor for the twins that share it" {
-  between = Collar { ..collar_at(0.0, 400.0), scroll: 2, other: 3 }
-  shared = Collar { ..between, member: beside_upright(0, 12).0.members()[0] }
+  between = Collar { ..collar_at(0.0, 400.0), scroll: 2, support: :twin }
+  shared = Collar { ..between, support: :member(beside_upright(0, 12).0.members()[0]) }
   expect not has_two_anchors(2, [shared, between]) and has_two_anchors(2, [shared, between, shared])
 }
 
 test "a middle upright's thickness doesn't count toward the space between a twin's collars" {
   member = beside_upright(0, 100).0.members()[0]
-  shared = Collar { ..collar_at(50.0, 400.0), scroll: 0, other: 1, member }
+  shared = Collar { ..collar_at(50.0, 400.0), scroll: 0, support: :member(member) }
   (x, is_separate) = each((-149.0, false), (-150.0, true))
   form = Form { shape: :c, size: 300 }
   expect has_separate_collars(1, form, [shared, collar_at(x, 400.0)]) == is_separate
@@ -244,8 +244,7 @@ test "a collar needs room behind a rail, from the frame and from other members" 
     at: point(150.0, 390.0),
     across: point(0.0, -1.0),
     scroll: 0,
-    other: none,
-    member: frame.members()[0],
+    support: :member(frame.members()[0]),
   }
 
   expect collar.has_room(frame, 6.0, []) == has_room
@@ -258,8 +257,7 @@ test "a collar can't go round a rail where an upright stands on its other side" 
     at: point(150.0, 390.0),
     across: point(0.0, -1.0),
     scroll: 0,
-    other: none,
-    member: frame.members()[0],
+    support: :member(frame.members()[0]),
   }
 
   expect collar.has_room(frame, 6.0, []) == has_room
@@ -270,7 +268,7 @@ test "a collar between scrolls, or on the frame, has no room beside a member" {
   (space, has_room) = each((9.5, false), (9.7, true))
   collar = each(collar_at(100.0, 410.0 + space), Collar {
     ..collar_at(-300.0, 390.0 - space),
-    other: none,
+    support: :frame,
   })
 
   expect collar.has_room(frame, 6.0, []) == has_room

@@ -23,10 +23,10 @@ spec fn has_chain(collars: [Collar], index: Int, cut: Int?, chain: Chain) -> Boo
 
   rest = Chain { length: chain.length - 1 }
   chain.length > 0 and any at, collar in collars {
-    cut != at and collar.holds(index) and match (collar.member, collar.other) {
-      (none, some(other)) =>
-        has_chain(collars, collar.scroll, cut, rest) or has_chain(collars, other, cut, rest)
-      else => true
+    cut != at and collar.holds(index) and match collar.support {
+      :frame | :member(_) => true
+      :twin | :pair(_) => has_chain(collars, collar.scroll, cut, rest)
+        or collar.other_scroll() is some(other) and has_chain(collars, other, cut, rest)
     }
   }
 }
@@ -85,8 +85,7 @@ fn hanging_scrolls(collars: [Collar]) -> Set<Int> {
 // If the collar is on the frame, a member or a linked scroll, this returns a scroll that it holds
 // and that isn't linked yet.
 fn Collar.leads_to(self, linked: Set<Int>) -> Int? {
-  other = @other else @scroll
-  is_fixed = @other is none or @member is not none
-  if not (is_fixed or linked.has(@scroll) or linked.has(other)) { return none }
+  other = @other_scroll() else @scroll
+  if not (@support.is_fixed() or linked.has(@scroll) or linked.has(other)) { return none }
   if not linked.has(@scroll) { @scroll } else if not linked.has(other) { other } else { none }
 }

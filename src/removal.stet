@@ -123,8 +123,8 @@ pub spec fn collars_among(collars: [Collar], kept: [Int]) -> List<Collar> {
 
 spec fn Collar.among(self, kept: [Int]) -> Collar? {
   scroll = try new_index(@scroll, kept)
-  other = @other else return Collar { ..self, scroll }
-  Collar { ..self, scroll, other: try new_index(other, kept) }
+  :pair(pair) = @support else return Collar { ..self, scroll }
+  Collar { ..self, scroll, support: :pair(try Size.of(try kept.find(pair))) }
 }
 
 // Whether each kept scroll would still have two separate collars, and a chain to the frame

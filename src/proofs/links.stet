@@ -3,16 +3,14 @@ part of gates
 
 proof fn chain_grows(collars: [Collar], cut: Int?, at: Int, index: Int) {
   require 0 <= at < collars.size, cut != at, collars[at].holds(index)
-  require collars[at].member is not none or match collars[at].other {
-    none => true
-    some(other) =>
-      reaches_frame(collars, collars[at].scroll, cut) or reaches_frame(collars, other, cut)
-  }
+  require collars[at].support.is_fixed()
+    or reaches_frame(collars, collars[at].scroll, cut)
+    or collars[at].other_scroll() is some(other) and reaches_frame(collars, other, cut)
 
   claim reaches_frame(collars, index, cut)
 
   collar = collars[at]
-  if collar.member is none and collar.other is some(other) {
+  if not collar.support.is_fixed() and collar.other_scroll() is some(other) {
     prove every chain: Chain {
       if has_chain(collars, collar.scroll, cut, chain) or has_chain(collars, other, cut, chain) {
         reaches_frame(collars, index, cut)
@@ -76,7 +74,8 @@ proof fn chain_is_kept(collars: [Collar], more: [Collar], cut: Int?, chain: Chai
 
 // Whether the collar is on one of `count` scrolls, and any other that it holds is another of them.
 spec fn Collar.is_within(self, count: Int) -> Bool {
-  0 <= @scroll < count and if @other is some(other) { 0 <= other < count and other != @scroll }
+  0 <= @scroll < count
+    and if @other_scroll() is some(other) { 0 <= other < count and other != @scroll }
 }
 
 spec fn is_held_twice(index: Int, collars: [Collar]) -> Bool {

@@ -3,16 +3,13 @@ part of gates
 
 // The collars that a fastening of the pair at `index` takes.
 spec fn Fastening.collars_at(self, index: Size) -> List<Collar> {
-  right = Collar { at: @at, across: @across, scroll: 2 * index, other: none }
-  left = Collar { at: mirror(@at), across: mirror(@across), scroll: 2 * index + 1, other: none }
+  right = Collar { at: @at, across: @across, scroll: 2 * index, support: @support }
+  left = Collar { ..right, at: mirror(@at), across: mirror(@across), scroll: 2 * index + 1 }
   match @support {
-    :frame => [right, left]
-    :twin => [Collar { ..right, other: left.scroll }]
-    :member(member) if member.is_middle_upright() => [
-      Collar { ..right, other: left.scroll, member },
-    ]
-    :member(member) => [Collar { ..right, member }, Collar { ..left, member: member.mirrored() }]
-    :pair(held) => [Collar { ..right, other: 2 * held }, Collar { ..left, other: 2 * held + 1 }]
+    :frame | :pair(_) => [right, left]
+    :twin => [right]
+    :member(member) if member.is_middle_upright() => [right]
+    :member(member) => [right, Collar { ..left, support: :member(member.mirrored()) }]
   }
 }
 
@@ -166,7 +163,7 @@ proof fn collar_keeps_its_room(
   moved: Collar,
 ) {
   require is_choice(kept, all.size / 2), are_scrolls_of(scrolls, all, kept)
-  require identical(collar.among(kept), some(moved)), collar.scroll >= 0, (collar.other else 0) >= 0
+  require identical(collar.among(kept), some(moved)), collar.scroll >= 0
   require collar.is_clear_of_iron(frame, members, bar, all)
 
   claim moved.is_clear_of_iron(frame, members, bar, scrolls)
@@ -179,7 +176,7 @@ proof fn collar_keeps_its_room(
     }
   } by {
     indexes_correspond(kept, all.size / 2, collar.scroll, index)
-    indexes_correspond(kept, all.size / 2, collar.other else 0, index)
+    indexes_correspond(kept, all.size / 2, collar.other_scroll() else 0, index)
     prove moved.holds(index) == collar.holds(old_index(index, kept))
     prove identical(scroll, all[old_index(index, kept)])
   }
