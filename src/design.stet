@@ -3,10 +3,11 @@ import math { tau }
 import parallel
 import random
 import ./arcs { heading, point }
+import ./collars { Support }
 import ./fitting
 import ./frames { Frame }
 import ./gaps
-import ./gates { Gate, Pair, Support }
+import ./gates { Gate, Pair }
 import ./openings { Openings }
 import ./scrolls { Bar, Form, Length, Scroll }
 import ./surveys { Gap, Survey }

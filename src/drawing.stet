@@ -1,9 +1,11 @@
 // Draws a gate as SVG, with one unit to the millimetre.
 import markup
 import ./arcs { Point, point }
+import ./collar_room
+import ./collars { Collar }
 import ./cut_list
 import ./frames { Frame }
-import ./gates { Collar, Gate }
+import ./gates { Gate }
 import ./members { Member }
 import ./scrolls { Bar, Length, Scroll }
 import ./surveys { Gap }
@@ -84,7 +86,7 @@ fn collar_shape(collar: Collar, bar: Bar) -> Html {
     :twin | :pair(_) => (collar.at, bar, bar)
   }
 
-  (lip, side) = (gates.collar_lip(bar), gates.collar_half_width(bar))
+  (lip, side) = (collar_room.lip(bar), collar_room.half_width(bar))
   degrees = (-collar.across.y).atan2(collar.across.x).to_degrees()
   place = "translate({coordinates(at)}) rotate({number(degrees)})"
   """

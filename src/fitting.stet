@@ -2,7 +2,8 @@
 // proposal, which the gate may still refuse.
 import vectors { Vec3, vec3 }
 import ./arcs { Approach, Edge, Point, centre_line, distance, point }
-import ./gates { Fastening, Gate, Pair, Support, least_separation, touch_tolerance }
+import ./collars { Support, touch_tolerance }
+import ./gates { Fastening, Gate, Pair, least_separation }
 import ./members { Member }
 import ./panels { Panel }
 import ./scrolls { Scroll }

@@ -2,6 +2,7 @@
 import math { pi }
 import random
 import ./arcs { point }
+import ./collars { Collar, Support }
 import ./frames { Frame, Upright }
 import ./gates { Fastening, Gate, Pair }
 import ./layouts
@@ -19,6 +20,11 @@ pub fn smallest_form(shape: Shape, bar: Bar) -> Form {
 pub fn random_form(low: Int, high: Int, bar: Bar, edit rng: random.Rng) -> Form {
   shape = Shape.all[rng.below(2)]
   Form { shape, size: max(rng.between(low, high), smallest_form(shape, bar).size) }
+}
+
+// By default, it holds scrolls 1 and 3.
+pub fn collar_at(x: F64, y: F64, scroll: Int = 1, support: Support = :pair(1)) -> Collar {
+  Collar { at: point(x, y), across: point(1.0, 0.0), scroll, support }
 }
 
 const plain_frame = Frame { width: 600, height: 800 }
@@ -64,6 +70,8 @@ pub fn beside_upright(x: Int, size: Int) -> (Frame, Pair) {
   pair.fastenings[0].support = :member(member)
   (frame, pair)
 }
+
+pub fn middle_upright(size: Int) -> Support { :member(beside_upright(0, size).0.members()[0]) }
 
 pub fn gate_of(pairs: [Pair], frame: Frame = plain_frame) -> Gate {
   var gate = Gate.new(frame, 6.0)

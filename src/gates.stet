@@ -3,69 +3,17 @@ part links, removal, proofs/links, proofs/removal
 
 import parallel
 import ./arcs { Edge, Point, centre_line, distance, mirror }
+import ./collar_room { collars_clash, has_room, is_clear_of_iron, is_in_way }
+import ./collars { Collar, Support }
 import ./frames { Frame }
 import ./members { Member }
 import ./scrolls { Bar, Form, Scroll }
-
-// A collar's middle is this close to the face of each bar that it holds, in millimetres.
-pub const touch_tolerance = 0.1
-
-// What a scroll is fastened to.
-pub type Support =
-  | frame
-  | member(Member)  // a rail or an upright
-  | twin            // its own mirror image
-  | pair(Size)      // the scroll of that pair that's in the same half of the gate
-
-// Twins touch a middle upright on opposite faces, and one collar goes round all three bars.
-fn Support.is_middle_upright(self) -> Bool {
-  self is :member(member) and member.is_middle_upright()
-}
-
-// Whether both twins are fastened here, by one collar.
-fn Support.is_shared(self) -> Bool { self is :twin or @is_middle_upright() }
-
-// Whether it stays in place without the help of any collar.
-fn Support.is_fixed(self) -> Bool {
-  match self {
-    :frame | :member(_) => true
-    :twin | :pair(_) => false
-  }
-}
-
-fn Support.mirrored(self) -> Support {
-  if self is :member(member) { :member(member.mirrored()) } else { self }
-}
 
 // `at` is where the iron touches, and `across` is the unit vector from the support to the scroll.
 pub data Fastening { at: Point, across: Point, support: Support }
 
 // A pair is given by its right scroll and that one's fastenings. The left is their mirror image.
 pub data Pair { right: Scroll, fastenings: List<Fastening> }
-
-// A collar fastens a scroll to its support. `at` is where they touch, and `across` is the unit
-// vector from there to the scroll. `scroll` is an index among the gate's scrolls, where pair n has
-// its right one at 2n and its left one at 2n + 1.
-pub data Collar { at: Point, across: Point, scroll: Int, support: Support }
-
-fn twin_of(index: Int) -> Int {
-  if index % 2 == 0 { index + 1 } else { index - 1 }
-}
-
-// Returns the index of the second scroll in the collar, if it holds two.
-pub fn Collar.other_scroll(self) -> Int? {
-  if @support is :pair(pair) { return 2 * pair + @scroll % 2 }
-  if @support.is_shared() { twin_of(@scroll) } else { none }
-}
-
-fn Collar.mirrored(self) -> Collar {
-  Collar {
-    at: mirror(@at),
-    across: mirror(@across),
-    scroll: twin_of(@scroll),
-    support: @support.mirrored(),
-  }
-}
 
 pub type Refusal =
   | out_of_bounds
@@ -119,7 +67,7 @@ pub type Gate {
     every j in 0..i { not collars_clash(collar, @collars[j], @bar) }
   }
   claim if @frame.members() returns members {
-    every collar in @collars { collar.is_clear_of_iron(@frame, members, @bar, @scrolls) }
+    every collar in @collars { is_clear_of_iron(collar, @frame, members, @bar, @scrolls) }
   }
 
 pub fn Gate.new(frame: Frame, bar: Bar) -> Gate {
@@ -140,23 +88,6 @@ fn is_clear_of_members(scroll: Scroll, frame: Frame, bar: Bar) -> Bool {
   frame.members().all(member => member.edges().any(edge => is_beyond(scroll, edge, bar)))
 }
 
-fn is_on_face(at: Point, scroll: Scroll, bar: Bar) -> Bool {
-  (scroll.distance_to(at) - bar / 2.0).abs() <= touch_tolerance
-}
-
-fn Collar.holds(self, index: Int) -> Bool { @scroll == index or @other_scroll() == index }
-
-spec fn Collar.is_between_twins(self) -> Bool {
-  @other_scroll() is some(other) and other / 2 == @scroll / 2
-}
-
-// Returns the collar as it meets the scroll at `index`. Twins touch a middle upright on opposite
-// faces, and all other bars touch each other.
-fn Collar.meeting(self, index: Int) -> Collar {
-  if @scroll == index or not @support.is_middle_upright() { return self }
-  Collar { ..self, at: mirror(@at), across: mirror(@across) }
-}
-
 spec fn is_mirror_image(a: Collar, b: Collar) -> Bool {
   identical(b.at, mirror(a.at)) and identical(b.across, mirror(a.across))
 }
@@ -164,31 +95,6 @@ spec fn is_mirror_image(a: Collar, b: Collar) -> Bool {
 spec fn joins_only_twins_across_member(collar: Collar) -> Bool {
   :member(member) = collar.support else return true
   collar.other_scroll() is none or collar.is_between_twins() and member.is_middle_upright()
-}
-
-fn Collar.touches(self, frame: Frame, bar: Bar, scrolls: [Scroll]) -> Bool {
-  if not @touches_scroll(@scroll, bar, scrolls) { return false }
-  if @other_scroll() is some(other)
-      and (other == @scroll or not @touches_scroll(other, bar, scrolls)) {
-    return false
-  }
-
-  match @support {
-    :frame => frame.clearance(@at).abs() <= touch_tolerance
-    :member(member) => is_on_member(@at, @across, member, frame)
-    :twin => @at.x == 0.0
-    :pair(_) => true
-  }
-}
-
-fn Collar.touches_scroll(self, index: Int, bar: Bar, scrolls: [Scroll]) -> Bool {
-  0 <= index < scrolls.size and is_on_face(@meeting(index).at, scrolls[index], bar)
-}
-
-fn is_on_member(at: Point, across: Point, member: Member, frame: Frame) -> Bool {
-  frame.members().has(member)
-    and member.clearance(at).abs() <= touch_tolerance
-    and across == member.face_toward(at).inward
 }
 
 // Two collars that are closer than this act as one hinge.
@@ -222,8 +128,8 @@ spec fn hangs_on_two(index: Int, form: Form, collars: [Collar]) -> Bool {
 
 // Whether this fastens the pair whose right scroll is at `right` to the frame, a member or a scroll
 // of an earlier pair.
-fn Collar.anchors(self, right: Int) -> Bool {
-  @scroll / 2 == right / 2 and match @support {
+fn anchors(collar: Collar, right: Int) -> Bool {
+  collar.scroll / 2 == right / 2 and match collar.support {
     :frame | :member(_) => true
     :twin => false
     :pair(pair) => pair < right / 2
@@ -234,108 +140,14 @@ fn Collar.anchors(self, right: Int) -> Bool {
 fn has_two_anchors(right: Int, collars: [Collar]) -> Bool {
   claim result == is_anchored_twice(right, collars)
 
-  first = collars.find_where(collar => collar.anchors(right)) else return false
-  collars[first + 1..].any(collar => collar.anchors(right))
+  first = collars.find_where(collar => anchors(collar, right)) else return false
+  collars[first + 1..].any(collar => anchors(collar, right))
 }
 
 spec fn is_anchored_twice(right: Int, collars: [Collar]) -> Bool {
   any i, a in collars {
-    any j, b in collars { j < i and a.anchors(right) and b.anchors(right) }
+    any j, b in collars { j < i and anchors(a, right) and anchors(b, right) }
   }
-}
-
-// A collar stands this far proud of each bar, and reaches this far along them each way.
-pub fn collar_lip(bar: Bar) -> F64 { 0.35 * bar }
-pub fn collar_half_width(bar: Bar) -> F64 { 0.8 * bar }
-
-// Whether a scroll leaves too little room for a collar that holds it. The collar could hang off the
-// end of the bar, or have another turn of the curl within a quarter of a bar beyond a lip.
-fn cramps_collar(scroll: Scroll, collar: Collar, bar: Bar) -> Bool {
-  if scroll.bar_ends().any(end => distance(end, collar.at) < collar_radius(bar)) { return true }
-
-  to_end = collar.across * (bar + collar_lip(bar) + bar / 4.0)
-  for end in [collar.at + to_end, collar.at - to_end] {
-    // This walks along the end of that room, as far at a time as the nearest iron allows. Even the
-    // least step is so short that only a sliver, too thin to draw, could reach in unseen.
-    var along = -collar_half_width(bar)
-    while along <= collar_half_width(bar) {
-      space = scroll.distance_to(end + collar.across.perpendicular() * along) - bar / 2.0
-      if space < 0.0 { return true }
-      along += max(space, bar / 200.0)
-    }
-  }
-
-  false
-}
-
-// A collar between two scrolls fits in a circle of this radius.
-pub fn collar_radius(bar: Bar) -> F64 { 1.6 * bar }
-
-// Tests the centre of each circle that the collar needs. One round a member has a second circle for
-// its far end. What's between them lies on the member, where nothing can get without meeting one.
-fn Collar.any_centre(self, bar: Bar, test: fn(Point) -> Bool) -> Bool {
-  if test(@at) { return true }
-  :member(member) = @support else return false
-  behind = member.thickness() + if member.is_middle_upright() { bar } else { 0.0 }
-  behind > bar and test(@at - @across * (behind - bar))
-}
-
-fn is_in_way(scroll: Scroll, collar: Collar, bar: Bar) -> Bool {
-  range = collar_radius(bar) + bar / 2.0
-  collar.any_centre(bar, p => scroll.is_near(p, range) and scroll.distance_to(p) < range)
-}
-
-fn collars_clash(a: Collar, b: Collar, bar: Bar) -> Bool {
-  a.any_centre(bar, p => b.any_centre(bar, q => distance(p, q) < 2.0 * collar_radius(bar)))
-}
-
-fn is_frame_in_way(frame: Frame, collar: Collar, bar: Bar) -> Bool {
-  collar.any_centre(bar, p => frame.clearance(p) < collar_radius(bar))
-}
-
-fn is_member_in_way(member: Member, collar: Collar, bar: Bar) -> Bool {
-  collar.any_centre(bar, p => member.clearance(p) < collar_radius(bar))
-}
-
-spec fn Collar.is_clear_of_iron(
-  self,
-  frame: Frame,
-  members: [Member],
-  bar: Bar,
-  scrolls: [Scroll],
-) -> Bool {
-  (@support is :frame or not is_frame_in_way(frame, self, bar))
-    and (every member in members {
-      @support == :member(member) or not is_member_in_way(member, self, bar)
-    })
-    and every index, scroll in scrolls {
-      if @holds(index) {
-        not cramps_collar(scroll, @meeting(index), bar)
-      } else {
-        not is_in_way(scroll, self, bar)
-      }
-    }
-}
-
-fn Collar.has_room(self, frame: Frame, bar: Bar, scrolls: [Scroll]) -> Bool {
-  claim result == @is_clear_of_iron(frame, frame.members(), bar, scrolls)
-
-  if @support is not :frame and is_frame_in_way(frame, self, bar) { return false }
-  for member in frame.members() {
-    if @support != :member(member) and is_member_in_way(member, self, bar) { return false }
-  }
-
-  for index, scroll in scrolls {
-    is_blocked = if @holds(index) {
-      cramps_collar(scroll, @meeting(index), bar)
-    } else {
-      is_in_way(scroll, self, bar)
-    }
-
-    if is_blocked { return false }
-  }
-
-  true
 }
 
 // Returns the rule that's broken by the last two scrolls, or by the collars from `first` on.
@@ -365,7 +177,7 @@ fn broken_rule(
   claim if result is none {
     every i in first..collars.size {
       collars[i].touches(frame, bar, scrolls)
-        and collars[i].is_clear_of_iron(frame, frame.members(), bar, scrolls)
+        and is_clear_of_iron(collars[i], frame, frame.members(), bar, scrolls)
         and every j in 0..i { not collars_clash(collars[i], collars[j], bar) }
     }
   }
@@ -400,11 +212,11 @@ fn broken_rule(
   for i in first..collars.size {
     // Without this, the proof takes a long search.
     invariant every done in first..i {
-      collars[done].is_clear_of_iron(frame, frame.members(), bar, scrolls)
+      is_clear_of_iron(collars[done], frame, frame.members(), bar, scrolls)
         and every j in 0..done { not collars_clash(collars[done], collars[j], bar) }
     }
 
-    if not collars[i].has_room(frame, bar, scrolls) { return :no_room_for_collar }
+    if not has_room(collars[i], frame, bar, scrolls) { return :no_room_for_collar }
     if collars[..i].any(other => collars_clash(collars[i], other, bar)) {
       return :no_room_for_collar
     }

@@ -44,10 +44,10 @@ fn linked_scrolls(collars: [Collar], cut: Int? = none) -> Set<Int> {
     var has_grown = false
     for at, collar in collars {
       invariant has_grown
-        or every done in 0..at { cut == done or collars[done].leads_to(linked) is none }
+        or every done in 0..at { cut == done or leads_to(collars[done], linked) is none }
 
       if cut == at { continue }
-      next = collar.leads_to(linked) else continue
+      next = leads_to(collar, linked) else continue
       proof chain_grows(collars, cut, at, next)
       linked.add(next)
       has_grown = true
@@ -84,8 +84,17 @@ fn hanging_scrolls(collars: [Collar]) -> Set<Int> {
 
 // If the collar is on the frame, a member or a linked scroll, this returns a scroll that it holds
 // and that isn't linked yet.
-fn Collar.leads_to(self, linked: Set<Int>) -> Int? {
-  other = @other_scroll() else @scroll
-  if not (@support.is_fixed() or linked.has(@scroll) or linked.has(other)) { return none }
-  if not linked.has(@scroll) { @scroll } else if not linked.has(other) { other } else { none }
+fn leads_to(collar: Collar, linked: Set<Int>) -> Int? {
+  other = collar.other_scroll() else collar.scroll
+  if not (collar.support.is_fixed() or linked.has(collar.scroll) or linked.has(other)) {
+    return none
+  }
+
+  if not linked.has(collar.scroll) {
+    collar.scroll
+  } else if not linked.has(other) {
+    other
+  } else {
+    none
+  }
 }

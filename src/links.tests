@@ -1,8 +1,6 @@
-import ./fixtures { beside_upright }
+import ./fixtures { collar_at, middle_upright }
 
-fn fastened(scroll: Int, support: Support) -> Collar {
-  Collar { ..collar_at(0.0, 0.0), scroll, support }
-}
+fn fastened(scroll: Int, support: Support) -> Collar { collar_at(0.0, 0.0, scroll, support) }
 
 fn on_frame(scroll: Int) -> Collar { fastened(scroll, :frame) }
 
@@ -13,7 +11,7 @@ fn joining(scroll: Int, other: Int) -> Collar {
 }
 
 // This holds scrolls 0 and 1.
-fn round_middle_upright() -> Collar { fastened(0, :member(beside_upright(0, 12).0.members()[0])) }
+fn round_middle_upright() -> Collar { fastened(0, middle_upright(12)) }
 
 test "a chain may run either way through a collar, and through the collars in any order" {
   chain = [joining(2, 0), joining(6, 2), joining(6, 4), on_frame(4)]

@@ -52,15 +52,15 @@ pub fn Gate.without(self, omitted: [Int]) -> Gate {
   proof scrolls_keep_their_room(self, scrolls, kept)
   proof collars_stay_apart(@collars, kept, @bar)
   prove every collar in @collars {
-    if collar.among(kept) is some(moved) { moved.touches(@frame, @bar, scrolls) }
+    if collar_among(collar, kept) is some(moved) { moved.touches(@frame, @bar, scrolls) }
   }
 
   prove every collar in @collars {
-    if @frame.members() returns members and collar.among(kept) is some(moved) {
-      moved.is_clear_of_iron(@frame, members, @bar, scrolls)
+    if @frame.members() returns members and collar_among(collar, kept) is some(moved) {
+      is_clear_of_iron(moved, @frame, members, @bar, scrolls)
     }
   } by {
-    if @frame.members() returns members and collar.among(kept) is some(moved) {
+    if @frame.members() returns members and collar_among(collar, kept) is some(moved) {
       collar_keeps_its_room(@frame, members, @bar, @scrolls, scrolls, kept, collar, moved)
     }
   }
@@ -118,13 +118,13 @@ pub spec fn are_scrolls_of(scrolls: [Scroll], all: [Scroll], kept: [Int]) -> Boo
 
 // Returns the collars that hold only kept scrolls, in order and unchanged but for their indexes.
 pub spec fn collars_among(collars: [Collar], kept: [Int]) -> List<Collar> {
-  collars.filter_map(collar => collar.among(kept))
+  collars.filter_map(collar => collar_among(collar, kept))
 }
 
-spec fn Collar.among(self, kept: [Int]) -> Collar? {
-  scroll = try new_index(@scroll, kept)
-  :pair(pair) = @support else return Collar { ..self, scroll }
-  Collar { ..self, scroll, support: :pair(try Size.of(try kept.find(pair))) }
+spec fn collar_among(collar: Collar, kept: [Int]) -> Collar? {
+  scroll = try new_index(collar.scroll, kept)
+  :pair(pair) = collar.support else return Collar { ..collar, scroll }
+  Collar { ..collar, scroll, support: :pair(try Size.of(try kept.find(pair))) }
 }
 
 // Whether each kept scroll would still have two separate collars, and a chain to the frame

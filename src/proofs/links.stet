@@ -24,7 +24,7 @@ proof fn chain_grows(collars: [Collar], cut: Int?, at: Int, index: Int) {
 }
 
 proof fn no_chain_is_missed(collars: [Collar], cut: Int?, linked: Set<Int>) {
-  require every at, collar in collars { cut == at or collar.leads_to(linked) is none }
+  require every at, collar in collars { cut == at or leads_to(collar, linked) is none }
 
   claim every index: Int {
     if reaches_frame(collars, index, cut) { linked.has(index) }
@@ -40,7 +40,7 @@ proof fn no_chain_is_missed(collars: [Collar], cut: Int?, linked: Set<Int>) {
 }
 
 proof fn chain_is_not_missed(collars: [Collar], cut: Int?, linked: Set<Int>, chain: Chain) {
-  require every at, collar in collars { cut == at or collar.leads_to(linked) is none }
+  require every at, collar in collars { cut == at or leads_to(collar, linked) is none }
   decreases chain.length
 
   claim every index: Int {
@@ -73,9 +73,9 @@ proof fn chain_is_kept(collars: [Collar], more: [Collar], cut: Int?, chain: Chai
 }
 
 // Whether the collar is on one of `count` scrolls, and any other that it holds is another of them.
-spec fn Collar.is_within(self, count: Int) -> Bool {
-  0 <= @scroll < count
-    and if @other_scroll() is some(other) { 0 <= other < count and other != @scroll }
+spec fn is_within(collar: Collar, count: Int) -> Bool {
+  0 <= collar.scroll < count
+    and if collar.other_scroll() is some(other) { 0 <= other < count and other != collar.scroll }
 }
 
 spec fn is_held_twice(index: Int, collars: [Collar]) -> Bool {
@@ -87,7 +87,7 @@ spec fn is_held_twice(index: Int, collars: [Collar]) -> Bool {
 // One of the pair's anchors isn't cut, and links one twin. One of the other twin's collars isn't
 // cut either, and all that it could lead to is linked by then.
 proof fn pair_survives_cut(collars: [Collar], right: Size, cut: Int?) {
-  require right % 2 == 0, every collar in collars { collar.is_within(right + 2) }
+  require right % 2 == 0, every collar in collars { is_within(collar, right + 2) }
   require every i in 0..right { reaches_frame(collars, i, cut) }
   require is_anchored_twice(right, collars)
   require every i in right..right + 2 { is_held_twice(i, collars) }
@@ -95,9 +95,9 @@ proof fn pair_survives_cut(collars: [Collar], right: Size, cut: Int?) {
   claim every i in right..right + 2 { reaches_frame(collars, i, cut) }
 
   prove every at, collar in collars {
-    if cut != at and collar.anchors(right) { reaches_frame(collars, collar.scroll, cut) }
+    if cut != at and anchors(collar, right) { reaches_frame(collars, collar.scroll, cut) }
   } by {
-    if cut != at and collar.anchors(right) { chain_grows(collars, cut, at, collar.scroll) }
+    if cut != at and anchors(collar, right) { chain_grows(collars, cut, at, collar.scroll) }
   }
 
   twin = if reaches_frame(collars, right, cut) { right + 1 } else { right }
@@ -129,7 +129,7 @@ proof fn chains_are_kept(collars: [Collar], more: [Collar], cut: Int?) {
 // `more` has the collars of a new pair too, whose right scroll is at `right`.
 proof fn anchored_pair_is_firm(collars: [Collar], more: [Collar], right: Size) {
   require right % 2 == 0, collars.size <= more.size, identical(more[..collars.size], collars)
-  require every collar in more { collar.is_within(right + 2) }
+  require every collar in more { is_within(collar, right + 2) }
   require every i in 0..right {
     reaches_frame(collars, i, none) and survives_any_cut(collars, i)
   }

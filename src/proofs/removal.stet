@@ -106,7 +106,7 @@ spec fn are_apart(collars: [Collar], bar: Bar) -> Bool {
 }
 
 proof fn clash_is_unchanged(a: Collar, b: Collar, kept: [Int], bar: Bar) {
-  claim if a.among(kept) is some(new_a) and b.among(kept) is some(new_b) {
+  claim if collar_among(a, kept) is some(new_a) and collar_among(b, kept) is some(new_b) {
     collars_clash(new_a, new_b, bar) == collars_clash(a, b, bar)
   }
 }
@@ -119,9 +119,9 @@ proof fn collars_stay_apart(collars: [Collar], kept: [Int], bar: Bar) {
   if collars.last() is some(last) {
     before = collars[..collars.size - 1]
     collars_stay_apart(before, kept, bar)
-    if last.among(kept) is some(newest) {
+    if collar_among(last, kept) is some(newest) {
       prove every collar in before {
-        if collar.among(kept) is some(other) { not collars_clash(newest, other, bar) }
+        if collar_among(collar, kept) is some(other) { not collars_clash(newest, other, bar) }
       } by {
         clash_is_unchanged(last, collar, kept, bar)
       }
@@ -163,14 +163,14 @@ proof fn collar_keeps_its_room(
   moved: Collar,
 ) {
   require is_choice(kept, all.size / 2), are_scrolls_of(scrolls, all, kept)
-  require identical(collar.among(kept), some(moved)), collar.scroll >= 0
-  require collar.is_clear_of_iron(frame, members, bar, all)
+  require identical(collar_among(collar, kept), some(moved)), collar.scroll >= 0
+  require is_clear_of_iron(collar, frame, members, bar, all)
 
-  claim moved.is_clear_of_iron(frame, members, bar, scrolls)
+  claim is_clear_of_iron(moved, frame, members, bar, scrolls)
 
   prove every index, scroll in scrolls {
     if moved.holds(index) {
-      not cramps_collar(scroll, moved.meeting(index), bar)
+      not collar_room.cramps_collar(scroll, moved.meeting(index), bar)
     } else {
       not is_in_way(scroll, moved, bar)
     }
