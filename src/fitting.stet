@@ -3,7 +3,8 @@
 import vectors { Vec3, vec3 }
 import ./arcs { Approach, Edge, Point, centre_line, distance, point }
 import ./collars { Support, touch_tolerance }
-import ./gates { Fastening, Gate, Pair, least_separation }
+import ./firmness { least_separation }
+import ./gates { Fastening, Gate, Pair }
 import ./members { Member }
 import ./panels { Panel }
 import ./scrolls { Scroll }

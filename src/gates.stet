@@ -1,13 +1,14 @@
 // A gate, and the rules that it keeps. The search only proposes pairs, and `Gate.add` decides.
-part links, removal, proofs/links, proofs/removal
+part removal, proofs/removal
 
-import parallel
-import ./arcs { Edge, Point, centre_line, distance, mirror }
+import ./arcs { Edge, Point, centre_line, mirror }
 import ./collar_room { collars_clash, has_room, is_clear_of_iron, is_in_way }
 import ./collars { Collar, Support }
+import ./firmness { Loose, hangs_on_two, has_separate_collars, loose_scrolls }
 import ./frames { Frame }
+import ./links { has_two_anchors, is_anchored_twice, reaches_frame, survives_any_cut }
 import ./members { Member }
-import ./scrolls { Bar, Form, Scroll }
+import ./scrolls { Bar, Scroll }
 
 // `at` is where the iron touches, and `across` is the unit vector from the support to the scroll.
 pub data Fastening { at: Point, across: Point, support: Support }
@@ -20,7 +21,7 @@ pub type Refusal =
   | overlaps
   | not_touching
   | no_separate_fastenings
-  | not_connected
+  | too_few_anchors
   | no_room_for_collar
 
 // The search builds on the pairs. The scrolls and the collars are those of both halves, and are
@@ -97,59 +98,6 @@ spec fn joins_only_twins_across_member(collar: Collar) -> Bool {
   collar.other_scroll() is none or collar.is_between_twins() and member.is_middle_upright()
 }
 
-// Two collars that are closer than this act as one hinge.
-pub fn least_separation(form: Form) -> F64 { F64(form.size) / 3.0 }
-
-// Returns how far apart two collars meet the scroll at `index`.
-fn span_on(index: Int, a: Collar, b: Collar) -> F64 {
-  distance(a.meeting(index).at, b.meeting(index).at)
-}
-
-fn has_separate_collars(index: Int, form: Form, collars: [Collar]) -> Bool {
-  claim result == hangs_on_two(index, form, collars)
-
-  for i, a in collars {
-    if not a.holds(index) { continue }
-    if collars[..i].any(b => b.holds(index) and span_on(index, a, b) >= least_separation(form)) {
-      return true
-    }
-  }
-
-  false
-}
-
-spec fn hangs_on_two(index: Int, form: Form, collars: [Collar]) -> Bool {
-  any i, a in collars {
-    any j, b in collars {
-      j < i and a.holds(index) and b.holds(index) and span_on(index, a, b) >= F64(form.size) / 3.0
-    }
-  }
-}
-
-// Whether this fastens the pair whose right scroll is at `right` to the frame, a member or a scroll
-// of an earlier pair.
-fn anchors(collar: Collar, right: Int) -> Bool {
-  collar.scroll / 2 == right / 2 and match collar.support {
-    :frame | :member(_) => true
-    :twin => false
-    :pair(pair) => pair < right / 2
-  }
-}
-
-// A fastening that isn't shared gives two, one on each side.
-fn has_two_anchors(right: Int, collars: [Collar]) -> Bool {
-  claim result == is_anchored_twice(right, collars)
-
-  first = collars.find_where(collar => anchors(collar, right)) else return false
-  collars[first + 1..].any(collar => anchors(collar, right))
-}
-
-spec fn is_anchored_twice(right: Int, collars: [Collar]) -> Bool {
-  any i, a in collars {
-    any j, b in collars { j < i and anchors(a, right) and anchors(b, right) }
-  }
-}
-
 // Returns the rule that's broken by the last two scrolls, or by the collars from `first` on.
 fn broken_rule(
   frame: Frame,
@@ -207,7 +155,7 @@ fn broken_rule(
     if not has_separate_collars(i, scrolls[i].form, added) { return :no_separate_fastenings }
   }
 
-  if not has_two_anchors(right, added) { return :not_connected }
+  if not has_two_anchors(right, added) { return :too_few_anchors }
 
   for i in first..collars.size {
     // Without this, the proof takes a long search.
@@ -248,7 +196,7 @@ pub fn Gate.add(edit self, pair: Pair) -> Refusal? {
     return refusal
   }
 
-  proof anchored_pair_is_firm(old @collars, @collars, right)
+  proof links.anchored_pair_is_firm(old @collars, @collars, right)
   proof collars_of_one_more(@pairs, pair)
   @pairs.push(pair)
   none
@@ -281,17 +229,4 @@ fn Pair.collars(self, right: Size) -> List<Collar> {
   }
 
   collars
-}
-
-pub proof fn every_scroll_reaches_the_frame(gate: Gate) {
-  claim every index in 0..gate.scrolls.size { reaches_frame(gate.collars, index, none) }
-}
-
-// No scroll swings on a single collar of its own.
-pub proof fn every_scroll_has_two_collars(gate: Gate) {
-  claim every index in 0..gate.scrolls.size {
-    any i, a in gate.collars {
-      any j, b in gate.collars { i != j and a.holds(index) and b.holds(index) }
-    }
-  }
 }

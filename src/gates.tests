@@ -1,9 +1,9 @@
 import ./arcs { point }
 import ./fixtures {
-  backing_pair, beside_upright, collar_at, empty_gate, gate_of, level_pair, middle_upright,
-  two_pair_gate, upright,
+  backing_pair, beside_upright, empty_gate, gate_of, level_pair, middle_upright, two_pair_gate,
+  upright,
 }
-import ./scrolls { Shape }
+import ./scrolls { Form }
 
 fn refusal(take gate: Gate, pair: Pair) -> Refusal? { gate.add(pair) }
 
@@ -52,17 +52,22 @@ test "one fastening isn't enough, even if it's given twice" {
   expect refusal(empty_gate(), pair) == :no_separate_fastenings
 }
 
-test "twins that only hold each other are refused" {
+// Returns a pair of upright Cs, each with both curls on a support whose face is at `x`.
+fn standing_pair(x: F64, support: Support) -> Pair {
   var right = Form { shape: :c, size: 300 }.bend(6.0)
   curl_top = right.arcs[9].end()
-  right.move(90.0.to_radians(), point(curl_top.y + 3.05, 400.0))
+  right.move(90.0.to_radians(), point(x + 3.05 + curl_top.y, 400.0))
   fastenings = [-curl_top.x, curl_top.x].map(up => Fastening {
-    at: point(0.0, 400.0 + up),
+    at: point(x, 400.0 + up),
     across: point(1.0, 0.0),
-    support: :twin,
+    support,
   })
 
-  expect refusal(empty_gate(), Pair { right, fastenings }) == :not_connected
+  Pair { right, fastenings }
+}
+
+test "twins that only hold each other are refused" {
+  expect refusal(empty_gate(), standing_pair(0.0, :twin)) == :too_few_anchors
 }
 
 test "two collars can't be in one place" {
@@ -96,29 +101,7 @@ test "twins share one collar round a middle upright, and a pair of uprights take
 
 test "a middle upright is enough to link both twins to the frame" {
   (frame, _) = beside_upright(0, 12)
-  var right = Form { shape: :c, size: 300 }.bend(6.0)
-  curl_top = right.arcs[9].end()
-  right.move(90.0.to_radians(), point(curl_top.y + 9.05, 400.0))
-  fastenings = [-curl_top.x, curl_top.x].map(up => Fastening {
-    at: point(6.0, 400.0 + up),
-    across: point(1.0, 0.0),
-    support: :member(frame.members()[0]),
-  })
-
-  expect gate_of([Pair { right, fastenings }], frame).collars.size == 2
-}
-
-test "one collar round a middle upright is only one anchor for the twins that share it" {
-  between = collar_at(0.0, 400.0, 2, :twin)
-  shared = collar_at(0.0, 400.0, 2, middle_upright(12))
-  expect not has_two_anchors(2, [shared, between]) and has_two_anchors(2, [shared, between, shared])
-}
-
-test "a middle upright's thickness doesn't count toward the space between a twin's collars" {
-  shared = collar_at(50.0, 400.0, 0, middle_upright(100))
-  (x, is_separate) = each((-149.0, false), (-150.0, true))
-  form = Form { shape: :c, size: 300 }
-  expect has_separate_collars(1, form, [shared, collar_at(x, 400.0)]) == is_separate
+  expect gate_of([standing_pair(6.0, middle_upright(12))], frame).collars.size == 2
 }
 
 test "a fastening has to be on the member that it names, which has to be the frame's" {

@@ -1,5 +1,8 @@
 // Follows the chains of collars that link scrolls to the frame.
-part of gates
+part proofs/links
+
+import parallel
+import ./collars { Collar }
 
 // Unlike an Int, this has no upper limit.
 spec data Chain { length: Int }
@@ -32,7 +35,7 @@ spec fn has_chain(collars: [Collar], index: Int, cut: Int?, chain: Chain) -> Boo
 }
 
 // Returns the scrolls that reach the frame without the collar at `cut`.
-fn linked_scrolls(collars: [Collar], cut: Int? = none) -> Set<Int> {
+pub fn linked_scrolls(collars: [Collar], cut: Int? = none) -> Set<Int> {
   claim every index: Int { result.has(index) == reaches_frame(collars, index, cut) }
 
   var linked = Set<Int>()
@@ -61,7 +64,7 @@ fn linked_scrolls(collars: [Collar], cut: Int? = none) -> Set<Int> {
 }
 
 // Returns the scrolls that reach the frame, but wouldn't if some one collar were cut.
-fn hanging_scrolls(collars: [Collar]) -> Set<Int> {
+pub fn hanging_scrolls(collars: [Collar]) -> Set<Int> {
   claim every index: Int {
     result.has(index)
       == (reaches_frame(collars, index, none) and not survives_any_cut(collars, index))
@@ -96,5 +99,30 @@ fn leads_to(collar: Collar, linked: Set<Int>) -> Int? {
     other
   } else {
     none
+  }
+}
+
+// Whether the collar fastens the pair whose right scroll is at `right` to the frame, a member or an
+// earlier pair.
+fn anchors(collar: Collar, right: Int) -> Bool {
+  collar.scroll / 2 == right / 2 and match collar.support {
+    :frame | :member(_) => true
+    :twin => false
+    :pair(pair) => pair < right / 2
+  }
+}
+
+// With two anchors, a new pair survives any cut, so the search never has to follow a chain. A
+// fastening that isn't shared gives two, one on each side.
+pub fn has_two_anchors(right: Int, collars: [Collar]) -> Bool {
+  claim result == is_anchored_twice(right, collars)
+
+  first = collars.find_where(collar => anchors(collar, right)) else return false
+  collars[first + 1..].any(collar => anchors(collar, right))
+}
+
+pub spec fn is_anchored_twice(right: Int, collars: [Collar]) -> Bool {
+  any i, a in collars {
+    any j, b in collars { j < i and anchors(a, right) and anchors(b, right) }
   }
 }

@@ -1,3 +1,4 @@
+import ./collars { Support }
 import ./fixtures { collar_at, middle_upright }
 
 fn fastened(scroll: Int, support: Support) -> Collar { collar_at(0.0, 0.0, scroll, support) }
@@ -43,4 +44,10 @@ test "a collar round three bars counts as one" {
 
 test "twins that hold each other need only one collar each to the frame" {
   expect hanging_scrolls([on_frame(0), on_frame(1), joining(0, 1)]).is_empty()
+}
+
+test "one collar round a middle upright is only one anchor for the twins that share it" {
+  between = collar_at(0.0, 400.0, 2, :twin)
+  shared = collar_at(0.0, 400.0, 2, middle_upright(12))
+  expect not has_two_anchors(2, [shared, between]) and has_two_anchors(2, [shared, between, shared])
 }

@@ -1,7 +1,8 @@
 // Leaves out the pairs that the smith points at.
 import ./arcs { Point, point }
+import ./firmness { Loose }
 import ./frames { Frame, Position, position }
-import ./gates { Gate, Loose }
+import ./gates { Gate }
 
 // A point of the right half, from the centre line and from the bottom.
 pub data Spot { x: Position, y: Position }

@@ -1,12 +1,6 @@
 // Takes pairs out of a finished gate, if the scrolls that are left can do without them.
 part of gates
 
-// A scroll that wouldn't be held, and what it would lack.
-pub data Loose { scroll: Scroll, lack: Lack }
-
-// A scroll lacks a second link if one collar is on all of its chains to the frame.
-pub type Lack = separate_fastenings | link_to_frame | second_link
-
 pub data WouldLoosen { loose: List<Loose> }
 
 // Returns the gate without the pairs at these indexes and their collars.
@@ -78,28 +72,6 @@ fn Pair.among(self, kept: [Int]) -> Pair {
 fn Fastening.among(self, kept: [Int]) -> Fastening? {
   :pair(index) = @support else return self
   Fastening { ..self, support: :pair(try kept.find(index)) }
-}
-
-fn loose_scrolls(scrolls: [Scroll], collars: [Collar]) -> List<Loose> {
-  claim result.is_empty() == every index, scroll in scrolls {
-    hangs_on_two(index, scroll.form, collars)
-      and reaches_frame(collars, index, none)
-      and survives_any_cut(collars, index)
-  }
-
-  (linked, hanging) = (linked_scrolls(collars), hanging_scrolls(collars))
-  var loose = List<Loose>()
-  for index, scroll in scrolls {
-    if not has_separate_collars(index, scroll.form, collars) {
-      loose.push(Loose { scroll, lack: :separate_fastenings })
-    } else if not linked.has(index) {
-      loose.push(Loose { scroll, lack: :link_to_frame })
-    } else if hanging.has(index) {
-      loose.push(Loose { scroll, lack: :second_link })
-    }
-  }
-
-  loose
 }
 
 // These turn a scroll's index in the whole gate into its index among the kept pairs, and back.

@@ -26,24 +26,3 @@ test "a pair can't be taken out if another would swing on one collar, unless tha
 
   expect gate.without([0, 1]) == empty_gate()
 }
-
-test "scrolls that are well fastened to each other are loose if none is on the frame" {
-  gate = two_pair_gate()
-  between = gate.collars.filter(collar => collar.support is not :frame)
-  expect loose_scrolls(gate.scrolls, between)
-    == gate.scrolls.map(scroll => Loose { scroll, lack: :link_to_frame })
-}
-
-test "a scroll may be held, and linked to the frame, by one that was placed after it" {
-  gate = two_pair_gate()
-  collars = gate.collars.filter(collar => not (collar.support is :frame and collar.scroll < 2))
-  expect collars.size == 6 and loose_scrolls(gate.scrolls, collars).is_empty()
-}
-
-test "scrolls that are well fastened to each other are loose if just one collar is on the frame" {
-  gate = two_pair_gate()
-  between = gate.collars.filter(collar => collar.support is not :frame)
-  on_frame = gate.collars.filter(collar => collar.support is :frame)
-  expect loose_scrolls(gate.scrolls, between + [on_frame[each(0..4)]])
-    == gate.scrolls.map(scroll => Loose { scroll, lack: :second_link })
-}

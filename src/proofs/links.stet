@@ -1,5 +1,5 @@
 // Lemmas about the chains that link scrolls to the frame.
-part of gates
+part of links
 
 proof fn chain_grows(collars: [Collar], cut: Int?, at: Int, index: Int) {
   require 0 <= at < collars.size, cut != at, collars[at].holds(index)
@@ -127,7 +127,7 @@ proof fn chains_are_kept(collars: [Collar], more: [Collar], cut: Int?) {
 }
 
 // `more` has the collars of a new pair too, whose right scroll is at `right`.
-proof fn anchored_pair_is_firm(collars: [Collar], more: [Collar], right: Size) {
+pub proof fn anchored_pair_is_firm(collars: [Collar], more: [Collar], right: Size) {
   require right % 2 == 0, collars.size <= more.size, identical(more[..collars.size], collars)
   require every collar in more { is_within(collar, right + 2) }
   require every i in 0..right {
