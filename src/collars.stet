@@ -45,6 +45,15 @@ fn twin_of(index: Int) -> Int {
 
 // Returns the index of the second scroll in the collar, if it holds two.
 pub fn Collar.other_scroll(self) -> Int? {
+  // The gate's claims take this function's word for which scrolls a collar holds.
+  claim @scroll < 0 or match @support {
+    :frame => result is none
+    :member(member) if not member.is_middle_upright() => result is none
+    :member(_) | :twin =>
+      result is some(twin) and twin >= 0 and twin != @scroll and twin / 2 == @scroll / 2
+    :pair(pair) => result is some(other) and other / 2 == pair and other % 2 == @scroll % 2
+  }
+
   if @support is :pair(pair) { return 2 * pair + @scroll % 2 }
   if @support.is_shared() { twin_of(@scroll) } else { none }
 }

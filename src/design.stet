@@ -7,8 +7,9 @@ import ./collars { Support }
 import ./fitting
 import ./frames { Frame }
 import ./gaps
-import ./gates { Gate, Pair }
+import ./gates { Gate }
 import ./openings { Openings }
+import ./pairs { Pair }
 import ./scrolls { Bar, Form, Length, Scroll }
 import ./surveys { Gap, Survey }
 

@@ -7,6 +7,7 @@ import ./cut_list
 import ./frames { Frame }
 import ./gates { Gate }
 import ./members { Member }
+import ./pairs
 import ./scrolls { Bar, Length, Scroll }
 import ./surveys { Gap }
 
@@ -97,7 +98,7 @@ fn collar_shape(collar: Collar, bar: Bar) -> Html {
 }
 
 fn collar_shapes(gate: Gate) -> List<Html> {
-  claim result.size == gate.pairs.sum(pair => gates.collars_needed(pair.fastenings))
+  claim result.size == gate.pairs.sum(pair => pairs.collars_needed(pair.fastenings))
 
   gate.collars.map(collar => collar_shape(collar, gate.bar))
 }

@@ -4,8 +4,9 @@ import vectors { Vec3, vec3 }
 import ./arcs { Approach, Edge, Point, centre_line, distance, point }
 import ./collars { Support, touch_tolerance }
 import ./firmness { least_separation }
-import ./gates { Fastening, Gate, Pair }
+import ./gates { Gate }
 import ./members { Member }
+import ./pairs { Fastening, Pair }
 import ./panels { Panel }
 import ./scrolls { Scroll }
 

@@ -4,8 +4,9 @@ import random
 import ./arcs { point }
 import ./collars { Collar, Support }
 import ./frames { Frame, Upright }
-import ./gates { Fastening, Gate, Pair }
+import ./gates { Gate }
 import ./layouts
+import ./pairs { Fastening, Pair }
 import ./scrolls { Bar, Form, Shape }
 
 pub fn upright(x: Int, low: Int, high: Int) -> Upright { Upright { x, low, high } }

@@ -1,20 +1,18 @@
 // A gate, and the rules that it keeps. The search only proposes pairs, and `Gate.add` decides.
 part removal, proofs/removal
 
-import ./arcs { Edge, Point, centre_line, mirror }
+import ./arcs { Edge, centre_line }
 import ./collar_room { collars_clash, has_room, is_clear_of_iron, is_in_way }
-import ./collars { Collar, Support }
+import ./collars { Collar }
 import ./firmness { Loose, hangs_on_two, has_separate_collars, loose_scrolls }
 import ./frames { Frame }
 import ./links { has_two_anchors, is_anchored_twice, reaches_frame, survives_any_cut }
 import ./members { Member }
+import ./pairs {
+  Fastening, Pair, collars_for, collars_needed, collars_of, is_mirror_image,
+  joins_only_twins_across_member,
+}
 import ./scrolls { Bar, Scroll }
-
-// `at` is where the iron touches, and `across` is the unit vector from the support to the scroll.
-pub data Fastening { at: Point, across: Point, support: Support }
-
-// A pair is given by its right scroll and that one's fastenings. The left is their mirror image.
-pub data Pair { right: Scroll, fastenings: List<Fastening> }
 
 pub type Refusal =
   | out_of_bounds
@@ -87,15 +85,6 @@ fn is_beyond(scroll: Scroll, edge: Edge, bar: Bar) -> Bool {
 // No member has a free end that a scroll could curl round.
 fn is_clear_of_members(scroll: Scroll, frame: Frame, bar: Bar) -> Bool {
   frame.members().all(member => member.edges().any(edge => is_beyond(scroll, edge, bar)))
-}
-
-spec fn is_mirror_image(a: Collar, b: Collar) -> Bool {
-  identical(b.at, mirror(a.at)) and identical(b.across, mirror(a.across))
-}
-
-spec fn joins_only_twins_across_member(collar: Collar) -> Bool {
-  :member(member) = collar.support else return true
-  collar.other_scroll() is none or collar.is_between_twins() and member.is_middle_upright()
 }
 
 // Returns the rule that's broken by the last two scrolls, or by the collars from `first` on.
@@ -197,36 +186,7 @@ pub fn Gate.add(edit self, pair: Pair) -> Refusal? {
   }
 
   proof links.anchored_pair_is_firm(old @collars, @collars, right)
-  proof collars_of_one_more(@pairs, pair)
+  proof pairs.collars_of_one_more(@pairs, pair)
   @pairs.push(pair)
   none
-}
-
-pub spec fn collars_needed(fastenings: [Fastening]) -> Int {
-  fastenings.sum(fastening => match fastening.support {
-    :twin => 1
-    :member(member) if member.is_middle_upright() => 1
-    else => 2
-  })
-}
-
-// Returns the collars of both scrolls, given the right one's place among the gate's scrolls.
-fn Pair.collars(self, right: Size) -> List<Collar> {
-  proved require right % 2 == 0
-
-  claim identical(result, collars_for(@fastenings, right / 2))
-  claim result.size == collars_needed(@fastenings)
-  claim every collar in result { joins_only_twins_across_member(collar) }
-  claim every collar in result {
-    collar.is_between_twins() or any image in result { is_mirror_image(collar, image) }
-  }
-
-  var collars = List<Collar>()
-  for Fastening { at, across, support } in @fastenings {
-    collar = Collar { at, across, scroll: right, support }
-    collars.push(collar)
-    if not support.is_shared() { collars.push(collar.mirrored()) }
-  }
-
-  collars
 }

@@ -1,4 +1,5 @@
 import ./arcs { point }
+import ./collars { Support }
 import ./fixtures {
   backing_pair, beside_upright, empty_gate, gate_of, level_pair, middle_upright, two_pair_gate,
   upright,

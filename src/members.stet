@@ -10,7 +10,11 @@ pub type Kind = rail | upright
 // measurement, since the frame is nearer than it to any place in the gate.
 pub data Member { kind: Kind, left: F64, right: F64, bottom: F64, top: F64 }
 
-pub fn Member.mirrored(self) -> Member { Member { ..self, left: -@right, right: -@left } }
+pub fn Member.mirrored(self) -> Member {
+  claim result.is_middle_upright() == @is_middle_upright()
+
+  Member { ..self, left: -@right, right: -@left }
+}
 
 pub fn Member.is_middle_upright(self) -> Bool { @kind is :upright and @left == -@right }
 

@@ -1,4 +1,5 @@
 import ./fixtures { backing_pair, empty_gate, gate_of, level_pair }
+import ./pairs { Pair }
 
 fn spot(x: Int, y: Int) -> Spot { Spot { x, y } }
 
@@ -26,7 +27,7 @@ test "the nearest iron is chosen, and not the nearest centre" {
 }
 
 test "a tie goes to the pair that's drawn first" {
-  var pairs: List<gates.Pair> = [level_pair(484.0), level_pair(284.0, true)]
+  var pairs: List<Pair> = [level_pair(484.0), level_pair(284.0, true)]
   if each(false, true) { pairs.reverse() }
   middle = spot(150, 384)
   expect pairs[0].right.distance_to(middle.point()) == pairs[1].right.distance_to(middle.point())

@@ -64,16 +64,6 @@ pub fn Gate.without(self, omitted: [Int]) -> Gate {
   Gate { frame: @frame, bar: @bar, pairs, scrolls, collars }
 }
 
-// Returns the pair as it is in a gate that has only the `kept` pairs, numbered afresh.
-fn Pair.among(self, kept: [Int]) -> Pair {
-  Pair { ..self, fastenings: @fastenings.filter_map(fastening => fastening.among(kept)) }
-}
-
-fn Fastening.among(self, kept: [Int]) -> Fastening? {
-  :pair(index) = @support else return self
-  Fastening { ..self, support: :pair(try kept.find(index)) }
-}
-
 // These turn a scroll's index in the whole gate into its index among the kept pairs, and back.
 spec fn new_index(index: Int, kept: [Int]) -> Int? {
   2 * (try Size.of(try kept.find(index / 2))) + index % 2

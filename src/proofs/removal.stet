@@ -1,35 +1,6 @@
 // Lemmas that show that taking pairs out of a gate moves nothing, and so breaks no rule of place.
 part of gates
 
-// The collars that a fastening of the pair at `index` takes.
-spec fn Fastening.collars_at(self, index: Size) -> List<Collar> {
-  right = Collar { at: @at, across: @across, scroll: 2 * index, support: @support }
-  left = Collar { ..right, at: mirror(@at), across: mirror(@across), scroll: 2 * index + 1 }
-  match @support {
-    :frame | :pair(_) => [right, left]
-    :twin => [right]
-    :member(member) if member.is_middle_upright() => [right]
-    :member(member) => [right, Collar { ..left, support: :member(member.mirrored()) }]
-  }
-}
-
-spec fn collars_for(fastenings: [Fastening], index: Size) -> List<Collar> {
-  last = fastenings.last() else return []
-  collars_for(fastenings[..fastenings.size - 1], index) + last.collars_at(index)
-}
-
-spec fn collars_of(pairs: [Pair]) -> List<Collar> {
-  index = Size.of(pairs.size - 1) else return []
-  collars_of(pairs[..index]) + collars_for(pairs[index].fastenings, index)
-}
-
-proof fn collars_of_one_more(pairs: [Pair], pair: Pair) {
-  claim identical(
-    collars_of(pairs + [pair]),
-    collars_of(pairs) + collars_for(pair.fastenings, pairs.size),
-  )
-}
-
 proof fn collars_among_join(a: [Collar], b: [Collar], kept: [Int]) {
   claim identical(collars_among(a + b, kept), collars_among(a, kept) + collars_among(b, kept))
 }
