@@ -84,7 +84,7 @@ fn Options.frame(self) -> Frame {
   }
 }
 
-fn main() -> u8 {
+pub fn main() -> u8 {
   options = cli.read<Options>("scrollwork") catch e { return cli.report(e) }
   if options.forms.first_where(form => not form.can_bend(options.bar)) is some(tight) {
     least = tight.shape.least_size(options.bar)

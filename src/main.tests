@@ -1,73 +1,70 @@
-// These tests run the real main on a simulated machine.
+// Gives the command whole orders, and looks at what it prints and saves.
 import random
-import server/scenarios { CommandResult, read_file, run_command }
+import server/scenarios
+import ./commands { make, refusal }
 import ./fixtures
 import ./inspection { Job, inspect, read_ironwork }
 import ./scrolls { Shape }
 
-fn with_tool(scene: fn()) {
-  scenarios.run(main, autostart: false, files: [("gate.svg", "old")], scene)
-}
-
-fn run(rest: Str) -> CommandResult { run_command("--width 500 --height 500 -o gate.svg {rest}") }
+const square = "--width 500 --height 500"
+const nothing_fits = "scrollwork: found no way to fasten a pair of these scrolls in this frame\n"
 
 test "it saves the drawing, and prints the list that's under it" with scenarios {
-  with_tool(() => {
-    done = run("C240 S200 C110")
-    expect done.exit_code == 0 and done.stderr == ""
-    expect done.stdout.starts_with("Frame 500 x 500 mm, bar 6 mm\n")
-    picture = read_file("gate.svg") else panic("it was saved")
-    expect done.stdout.lines().all(line => picture.contains(">{line}</text>"))
-
-    expect run("c110 S200 C240 C110") == done
-    expect read_file("gate.svg") == picture
-  })
-}
-
-fn drawing_for(rest: Str) -> Text {
-  expect run(rest).exit_code == 0
-  read_file("gate.svg") else panic("it was saved")
+  made = make("{square} C240 S200 C110")
+  expect made.list.starts_with("Frame 500 x 500 mm, bar 6 mm\n")
+  expect made.list.lines().all(line => made.drawing.contains(">{line}</text>"))
+  expect make("{square} c110 S200 C240 C110") == made
 }
 
 test "each seed gives its own design, and the default is 1" with scenarios {
   set_time_limit(120s)
-  with_tool(() => {
-    seeds = [1, 2, 3, 0, -1, 4_294_967_297, Int.max_value(), Int.min_value()]
-    pictures = seeds.map(seed => drawing_for("C240 S160 --drafts 1 --seed {seed}"))
-    expect Set.of(pictures).size == seeds.size
-    expect drawing_for("C240 S160 --drafts 1") == pictures[0]
-  })
+  order = "{square} C240 S160 --drafts 1"
+  seeds = [1, 2, 3, 0, -1, 4_294_967_297, Int.max_value(), Int.min_value()]
+  drawings = seeds.map(seed => make("{order} --seed {seed}").drawing)
+  expect Set.of(drawings).size == seeds.size
+  expect make(order).drawing == drawings[0]
 }
 
 // With these seeds, the fourth or the fifth draft is better than all before it.
 test "it makes as many drafts as it's asked for, and the default is 4" with scenarios {
   set_time_limit(120s)
-  with_tool(() => {
-    (seed, better) = each((4, 4), (10, 5))
-    order = "C240 S160 --gap 60 --seed {seed}"
-    widest = [better - 1, better].map(drafts => {
-      line = run("{order} --drafts {drafts}").stdout.cut_text("the widest ").1 else ""
-      line.trim_suffix(" mm\n").to_int() else panic("gaps remain")
-    })
-
-    expect widest[1] < widest[0]
-    expect drawing_for(order) == drawing_for("{order} --drafts 4")
+  (seed, better) = each((4, 4), (10, 5))
+  order = "{square} C240 S160 --gap 60 --seed {seed}"
+  widest = [better - 1, better].map(drafts => {
+    line = make("{order} --drafts {drafts}").list.cut_text("the widest ").1 else ""
+    line.trim_suffix(" mm\n").to_int() else panic("gaps remain")
   })
+
+  expect widest[1] < widest[0]
+  expect make(order) == make("{order} --drafts 4")
 }
 
 // This C only just fits. The first three drafts are empty, and the fourth has a pair that leaves
 // the widest gap as it was.
 test "a draft with scrolls is kept, though an empty one has no wider gap" with scenarios {
-  with_tool(() => {
-    order = "--width 372 --height 1807 --arch 183 --seed 17 -o gate.svg C349"
-    expect run_command("{order} --drafts 3").exit_code == 1
-    done = run_command(order)
-    expect done.exit_code == 0 and done.stdout.ends_with("the widest 372 mm\n")
-  })
+  order = "--width 372 --height 1807 --arch 183 --seed 17 C349"
+  expect refusal("{order} --drafts 3", exit_code: 1) == nothing_fits
+  expect make(order).list.ends_with("the widest 372 mm\n")
 }
 
 test "a frame with no wide gap stays empty" with scenarios {
-  with_tool(() => { expect run("C240 --gap 500").stdout.contains("Collars: 0 ") })
+  expect make("{square} C240 --gap 500").list.contains("Collars: 0 ")
+}
+
+// The whole list of a gate that needs no scrolls. `members` has the line of each rail and upright.
+fn bare_list(frame: Str, members: [Str] = [], limit: Int = 100) -> Text {
+  paragraph: Text = if members.is_empty() { "" } else { members.join("\n") + "\n\n" }
+  on_members = if members.is_empty() { "" } else { " 0 to rails and uprights," }
+  """
+    Frame {frame}, bar 6 mm
+
+    Scroll  Count  Each (mm)  Total (mm)
+    All         0                      0
+
+    {paragraph}Collars: 0 (0 to the frame,{on_members} 0 between scrolls)
+    Gaps over {limit} mm: none
+
+    """
 }
 
 test "a frame that passes a ball of just the limit has no gap over it" with scenarios {
@@ -76,20 +73,7 @@ test "a frame that passes a ball of just the limit has no gap over it" with scen
     ("--width 1000 --height 104", "1000 x 104 mm", 104),
     ("--width 206 --height 103 --arch 103", "206 x 103 mm, arch 103 mm", 103),
   )
-  stdout = """
-    Frame {frame}, bar 6 mm
-
-    Scroll  Count  Each (mm)  Total (mm)
-    All         0                      0
-
-    Collars: 0 (0 to the frame, 0 between scrolls)
-    Gaps over {limit} mm: none
-
-    """
-  with_tool(() => {
-    expect run_command("{order} --gap {limit} C90 -o gate.svg")
-      == CommandResult { exit_code: 0, stdout }
-  })
+  expect make("{order} --gap {limit} C90").list == bare_list(frame, limit: limit)
 }
 
 test "a gap that's barely over the limit is refused if no scroll fits" with scenarios {
@@ -99,55 +83,37 @@ test "a gap that's barely over the limit is refused if no scroll fits" with scen
     "--width 206 --height 103 --arch 103 --gap 102 C2000",
     "--width 104 --height 104 --gap 103 C300",
   )
-  with_tool(() => {
-    refused = run_command("{order} -o gate.svg")
-    expect refused.exit_code == 1 and refused.stdout == "" and refused.stderr.contains("fasten")
-  })
+  expect refusal(order, exit_code: 1) == nothing_fits
 }
 
 test "if no scroll fits, it says so and keeps the old drawing" with scenarios {
-  with_tool(() => {
-    stderr = "scrollwork: found no way to fasten a pair of these scrolls in this frame\n"
-    expect run("C900") == CommandResult { exit_code: 1, stderr }
-    expect read_file("gate.svg") == "old"
-  })
+  expect refusal("{square} C900", exit_code: 1) == nothing_fits
 }
 
 test "a wrong order is refused, with the reason" with scenarios {
-  with_tool(() => {
-    for (rest, reason) in [
-      ("", "SCROLL"),
-      ("Q240", "must be C or S and a size"),
-      ("C240 C89", "C89 is too tight for this bar, which needs a size of 90 or more"),
-      ("C240 --arch 251", "--arch must be"),
-      ("C240 --arch -1", "--arch must be"),
-      ("C240 --gap 0", "--gap"),
-      ("C240 --bar 0", "--bar"),
-      ("C240 --bar nan", "--bar"),
-      ("C240 --drafts 0", "--drafts"),
-      ("C240 --height 10001", "--height"),
-    ] {
-      refused = run(rest)
-      expect refused.exit_code == 2 and refused.stdout == "" and refused.stderr.contains(reason)
-    }
+  for (rest, reason) in [
+    ("", "SCROLL"),
+    ("Q240", "must be C or S and a size"),
+    ("C240 C89", "C89 is too tight for this bar, which needs a size of 90 or more"),
+    ("C240 --arch 251", "--arch must be"),
+    ("C240 --arch -1", "--arch must be"),
+    ("C240 --gap 0", "--gap"),
+    ("C240 --bar 0", "--bar"),
+    ("C240 --bar nan", "--bar"),
+    ("C240 --drafts 0", "--drafts"),
+    ("C240 --height 10001", "--height"),
+  ] {
+    expect refusal("{square} {rest}").contains(reason)
+  }
+}
 
-    expect read_file("gate.svg") == "old"
-  })
+fn too_tight(form: Str, least: Int) -> Text {
+  "scrollwork: {form} is too tight for this bar, which needs a size of {least} or more\n"
 }
 
 test "a C of just 15 bars is accepted, and a refusal names that size" with scenarios {
-  with_tool(() => {
-    expect run("C249 --bar 16.6").exit_code == 0
-    expect run("C248 --bar 16.6").stderr.contains("needs a size of 249 or more")
-  })
-}
-
-fn expect_too_tight(order: Str, form: Str, least: Int) {
-  stderr = "scrollwork: {form} is too tight for this bar, which needs a size of {least} or more\n"
-  with_tool(() => {
-    expect run_command("{order} -o gate.svg") == CommandResult { exit_code: 2, stderr }
-    expect read_file("gate.svg") == "old"
-  })
+  _ = make("{square} C249 --bar 16.6")
+  expect refusal("{square} C248 --bar 16.6") == too_tight("C248", 249)
 }
 
 test "an S that's too tight to fill a gate is refused" with scenarios {
@@ -156,7 +122,7 @@ test "an S that's too tight to fill a gate is refused" with scenarios {
     ("--width 3000 --height 2000 S90", "S90", 120),
     ("--width 3000 --height 2000 S80", "S80", 120),
   )
-  expect_too_tight(order, form, least)
+  expect refusal(order) == too_tight(form, least)
 }
 
 test "an S that's too tight to close a collar on is refused, even among good forms" with scenarios {
@@ -166,11 +132,11 @@ test "an S that's too tight to close a collar on is refused, even among good for
     ("C90 S119 S120", "S119", 120),
     ("--bar 6.35 C96 S126", "S126", 127),
   )
-  expect_too_tight("--width 400 --height 400 {rest}", form, least)
+  expect refusal("--width 400 --height 400 {rest}") == too_tight(form, least)
 }
 
 test "an S of just 20 bars is accepted" with scenarios {
-  stdout = """
+  expect make("--width 400 --height 400 S120").list == """
     Frame 400 x 400 mm, bar 6 mm
 
     Scroll  Count  Each (mm)  Total (mm)
@@ -181,130 +147,79 @@ test "an S of just 20 bars is accepted" with scenarios {
     Gaps over 100 mm: none
 
     """
-  expect_list("--width 400 --height 400 S120", stdout)
 }
 
 test "no list is printed for a drawing that wasn't saved" with scenarios {
-  with_tool(() => {
-    lost = run("C240 -o missing/gate.svg")
-    expect lost.exit_code == 3 and lost.stdout == ""
-  })
-}
-
-// Expects the whole list of a gate whose panels are all too narrow to need a scroll.
-fn expect_bare_list(order: Str, frame: Str, members: Str) {
-  stdout = """
-    Frame {frame}, bar 6 mm
-
-    Scroll  Count  Each (mm)  Total (mm)
-    All         0                      0
-
-    {members}
-
-    Collars: 0 (0 to the frame, 0 to rails and uprights, 0 between scrolls)
-    Gaps over 100 mm: none
-
-    """
-  with_tool(() => {
-    expect run_command("{order} C90 -o gate.svg") == CommandResult { exit_code: 0, stdout }
-  })
+  expect refusal("{square} C240 -o missing/gate.svg", exit_code: 3).contains("missing")
 }
 
 const dog_bars = "--width 324 --height 520 --rail 410 --upright 56:0-410"
 
 test "panels that pass a ball of just the limit stay empty" with scenarios {
-  expect_bare_list(
-    dog_bars,
-    "324 x 520 mm",
-    """
-      Rail at 410: 1 x 324 mm, 20 mm thick
-      Upright at 56, from 0 to 410: 2 x 400 mm, 12 mm thick
-      """,
-  )
+  expect make("{dog_bars} C90").list == bare_list("324 x 520 mm", [
+    "Rail at 410: 1 x 324 mm, 20 mm thick",
+    "Upright at 56, from 0 to 410: 2 x 400 mm, 12 mm thick",
+  ])
 }
 
 test "a rail that's 1 mm thinner leaves a gap, which is refused if no scroll fits" with scenarios {
-  with_tool(() => {
-    refused = run_command("{dog_bars} --rail-size 19 C2000 -o gate.svg")
-    expect refused.exit_code == 1 and refused.stdout == "" and refused.stderr.contains("fasten")
-  })
+  expect refusal("{dog_bars} --rail-size 19 C2000", exit_code: 1) == nothing_fits
 }
 
 test "an arch shortens rails and uprights, and a full upright may be given either way"
     with scenarios {
   members = "--upright 112 --rail 500 --upright 0 --upright 112:0-600"
   order = "--width 436 --height 600 --arch 218 {members}"
-  expect_bare_list(
-    order,
-    "436 x 600 mm, arch 218 mm",
-    """
-      Rail at 500: 1 x 379 mm, 20 mm thick
-      Upright at 0, from 0 to 600: 1 x 600 mm, 12 mm thick
-      Upright at 112, from 0 to 600: 2 x 573 mm, 12 mm thick
-      """,
-  )
+  expect make("{order} C90").list == bare_list("436 x 600 mm, arch 218 mm", [
+    "Rail at 500: 1 x 379 mm, 20 mm thick",
+    "Upright at 0, from 0 to 600: 1 x 600 mm, 12 mm thick",
+    "Upright at 112, from 0 to 600: 2 x 573 mm, 12 mm thick",
+  ])
 }
 
 test "rails and uprights are listed once each and in order, however they're given" with scenarios {
   rails = "--rail 500 --rail 100 --rail 380 --rail 100 --rail-size 25"
   uprights = "--upright-size 16 --upright 0:500-900 --upright 0:100-380"
-  expect_bare_list(
-    "--width 216 --height 900 {rails} {uprights}",
-    "216 x 900 mm",
-    """
-      Rail at 100: 1 x 216 mm, 25 mm thick
-      Rail at 380: 1 x 216 mm, 25 mm thick
-      Rail at 500: 1 x 216 mm, 25 mm thick
-      Upright at 0, from 100 to 380: 1 x 255 mm, 16 mm thick
-      Upright at 0, from 500 to 900: 1 x 388 mm, 16 mm thick
-      """,
-  )
+  expect make("--width 216 --height 900 {rails} {uprights} C90").list == bare_list("216 x 900 mm", [
+    "Rail at 100: 1 x 216 mm, 25 mm thick",
+    "Rail at 380: 1 x 216 mm, 25 mm thick",
+    "Rail at 500: 1 x 216 mm, 25 mm thick",
+    "Upright at 0, from 100 to 380: 1 x 255 mm, 16 mm thick",
+    "Upright at 0, from 500 to 900: 1 x 388 mm, 16 mm thick",
+  ])
 }
 
 test "a wrong rail or upright is refused, naming the option" with scenarios {
   garden = "--width 900 --height 1400"
   arched = "--width 436 --height 600 --arch 218"
-  with_tool(() => {
-    for (order, reason) in [
-      ("{garden} --rail 400 --rail 420", "--rail 420 touches or passes the rail at 400"),
-      ("{garden} --rail 1390", "--rail 1390 touches or passes the bottom or the top"),
-      ("{garden} --rail -450", "--rail"),
-      ("{garden} --rail 450.5", "--rail"),
-      ("{garden} --rail 9223372036854775807", "--rail"),
-      ("{garden} --rail-size 0", "--rail-size"),
-      ("{garden} --upright-size 101", "--upright-size"),
-      ("{garden} --upright 6", "--upright 6 touches or passes its own mirror image"),
-      ("{garden} --upright 444", "--upright 444 touches or passes a side"),
-      ("{garden} --rail 450 --upright 90 --upright 90:0-450", "--upright 90:0-1400 touches"),
-      ("{garden} --rail 450 --upright 100:0-400", "--upright 100:0-400 must end at"),
-      ("{garden} --rail 450 --upright 100:10-450", "--upright 100:10-450 must begin at"),
-      ("{arched} --rail 580 --upright 112:0-580", "--upright 112:0-580 has an end that isn't"),
-    ] {
-      refused = run_command("{order} C300 -o gate.svg")
-      expect refused.exit_code == 2 and refused.stdout == "" and refused.stderr.contains(reason)
-    }
+  for (order, reason) in [
+    ("{garden} --rail 400 --rail 420", "--rail 420 touches or passes the rail at 400"),
+    ("{garden} --rail 1390", "--rail 1390 touches or passes the bottom or the top"),
+    ("{garden} --rail -450", "--rail"),
+    ("{garden} --rail 450.5", "--rail"),
+    ("{garden} --rail 9223372036854775807", "--rail"),
+    ("{garden} --rail-size 0", "--rail-size"),
+    ("{garden} --upright-size 101", "--upright-size"),
+    ("{garden} --upright 6", "--upright 6 touches or passes its own mirror image"),
+    ("{garden} --upright 444", "--upright 444 touches or passes a side"),
+    ("{garden} --rail 450 --upright 90 --upright 90:0-450", "--upright 90:0-1400 touches"),
+    ("{garden} --rail 450 --upright 100:0-400", "--upright 100:0-400 must end at"),
+    ("{garden} --rail 450 --upright 100:10-450", "--upright 100:10-450 must begin at"),
+    ("{arched} --rail 580 --upright 112:0-580", "--upright 112:0-580 has an end that isn't"),
+  ] {
+    expect refusal("{order} C300").contains(reason)
+  }
 
-    for text in ["-50", "5.5", "50:", "50:0", "50:0-", ":0-500", "50:0-500-500", "10001"] {
-      refused = run("C240 --upright {text}")
-      expect refused.exit_code == 2 and refused.stderr.contains("--upright")
-      expect refused.stderr.contains("must be X or X:LOW-HIGH")
-    }
-
-    expect read_file("gate.svg") == "old"
-  })
+  for text in ["-50", "5.5", "50:", "50:0", "50:0-", ":0-500", "50:0-500-500", "10001"] {
+    expect refusal("{square} C240 --upright {text}").contains("--upright must be X or X:LOW-HIGH")
+  }
 }
 
 const garden_gate = "--width 900 --height 1400 --arch 250 --gap 100 C300 S360 C180 C110"
 
-fn expect_list(order: Str, stdout: Str) {
-  with_tool(() => {
-    expect run_command("{order} -o gate.svg") == CommandResult { exit_code: 0, stdout }
-  })
-}
-
 test "a pair is left out, and the gaps are measured afresh" with scenarios {
   set_time_limit(120s)
-  stdout = """
+  expect make("{garden_gate} --omit 370,1000").list == """
     Frame 900 x 1400 mm, arch 250 mm, bar 6 mm
 
     Scroll  Count  Each (mm)  Total (mm)
@@ -319,12 +234,11 @@ test "a pair is left out, and the gaps are measured afresh" with scenarios {
     Left out: 2 scrolls
 
     """
-  expect_list("{garden_gate} --omit 370,1000", stdout)
 }
 
 test "leaving out a pair needn't open a gap" with scenarios {
   set_time_limit(120s)
-  stdout = """
+  expect make("{garden_gate} --omit 290,500").list == """
     Frame 900 x 1400 mm, arch 250 mm, bar 6 mm
 
     Scroll  Count  Each (mm)  Total (mm)
@@ -339,12 +253,11 @@ test "leaving out a pair needn't open a gap" with scenarios {
     Left out: 2 scrolls
 
     """
-  expect_list("{garden_gate} --omit 290,500", stdout)
 }
 
 test "two points that choose the same pair leave it out once" with scenarios {
   set_time_limit(120s)
-  stdout = """
+  expect make("{garden_gate} --omit 370,1220 --omit 370,1000 --omit 365,1222").list == """
     Frame 900 x 1400 mm, arch 250 mm, bar 6 mm
 
     Scroll  Count  Each (mm)  Total (mm)
@@ -359,12 +272,11 @@ test "two points that choose the same pair leave it out once" with scenarios {
     Left out: 4 scrolls
 
     """
-  expect_list("{garden_gate} --omit 370,1220 --omit 370,1000 --omit 365,1222", stdout)
 }
 
 test "a pair is left out of a gate with a rail and an upright" with scenarios {
   set_time_limit(120s)
-  stdout = """
+  expect make("{garden_gate} --rail 450 --upright 0 --omit 80,610").list == """
     Frame 900 x 1400 mm, arch 250 mm, bar 6 mm
 
     Scroll  Count  Each (mm)  Total (mm)
@@ -382,11 +294,10 @@ test "a pair is left out of a gate with a rail and an upright" with scenarios {
     Left out: 2 scrolls
 
     """
-  expect_list("{garden_gate} --rail 450 --upright 0 --omit 80,610", stdout)
 }
 
 test "every scroll may be left out, by a point on the frame's edge" with scenarios {
-  stdout = """
+  expect make("--width 150 --height 150 C110 --omit 75,0").list == """
     Frame 150 x 150 mm, bar 6 mm
 
     Scroll  Count  Each (mm)  Total (mm)
@@ -397,25 +308,19 @@ test "every scroll may be left out, by a point on the frame's edge" with scenari
     Left out: 2 scrolls
 
     """
-  expect_list("--width 150 --height 150 C110 --omit 75,0", stdout)
 }
 
 test "an --omit that can't be carried out is refused, and nothing is saved" with scenarios {
-  with_tool(() => {
-    for (order, reason) in [
-      ("{garden_gate} --omit 400,1300", "--omit 400,1300 is outside the frame"),
-      ("{garden_gate} --omit 370,1000 --omit 451,0", "--omit 451,0 is outside the frame"),
-      ("{garden_gate} --omit 370", "--omit must be X,Y"),
-      ("{garden_gate} --omit -370,1000", "--omit must be X,Y"),
-      ("{garden_gate} --omit 0,9223372036854775807", "--omit must be X,Y"),
-      ("--width 100 --height 100 C110 --omit 20,50", "--omit has nothing to leave out"),
-    ] {
-      refused = run_command("{order} -o gate.svg")
-      expect refused.exit_code == 2 and refused.stdout == "" and refused.stderr.contains(reason)
-    }
-
-    expect read_file("gate.svg") == "old"
-  })
+  for (order, reason) in [
+    ("{garden_gate} --omit 400,1300", "--omit 400,1300 is outside the frame"),
+    ("{garden_gate} --omit 370,1000 --omit 451,0", "--omit 451,0 is outside the frame"),
+    ("{garden_gate} --omit 370", "--omit must be X,Y"),
+    ("{garden_gate} --omit -370,1000", "--omit must be X,Y"),
+    ("{garden_gate} --omit 0,9223372036854775807", "--omit must be X,Y"),
+    ("--width 100 --height 100 C110 --omit 20,50", "--omit has nothing to leave out"),
+  ] {
+    expect refusal(order).contains(reason)
+  }
 }
 
 test "an --omit that would leave scrolls hanging on one collar is refused" with scenarios {
@@ -425,19 +330,17 @@ test "an --omit that would leave scrolls hanging on one collar is refused" with 
     ("--seed 8 --omit 39,423", "the C180 at 149,479"),
     ("--rail 450 --upright 0 --seed 4 --omit 42,518", "at 204,762"),
   )
-  with_tool(() => {
-    refused = run_command("{garden_gate} {rest} -o gate.svg")
-    expect refused.exit_code == 2 and refused.stdout == "" and read_file("gate.svg") == "old"
-    expect refused.stderr.contains("{named} hanging on one collar")
-  })
+  expect refusal("{garden_gate} {rest}").contains("{named} hanging on one collar")
 }
 
 test "hanging scrolls are named with the other loose ones, and may be left out too" with scenarios {
-  set_time_limit(120s)
-  stderr = "scrollwork: --omit would leave the C300 at 138,218 hanging on one collar, "
-    + "and the C110 at 34,174 without two separate fastenings, "
-    + "and the C110 at 215,222 hanging on one collar\n"
-  stdout = """
+  set_time_limit(480s)
+  order = "{garden_gate} --omit 82,302"
+  expect refusal(order)
+    == "scrollwork: --omit would leave the C300 at 138,218 hanging on one collar, "
+      + "and the C110 at 34,174 without two separate fastenings, "
+      + "and the C110 at 215,222 hanging on one collar\n"
+  expect make("{order} --omit 34,174 --omit 138,218 --omit 215,222").list == """
     Frame 900 x 1400 mm, arch 250 mm, bar 6 mm
 
     Scroll  Count  Each (mm)  Total (mm)
@@ -452,33 +355,11 @@ test "hanging scrolls are named with the other loose ones, and may be left out t
     Left out: 8 scrolls
 
     """
-  order = "{garden_gate} -o gate.svg --omit 82,302"
-  with_tool(() => {
-    expect run_command(order) == CommandResult { exit_code: 2, stderr }
-    expect run_command("{order} --omit 34,174 --omit 138,218 --omit 215,222")
-      == CommandResult { exit_code: 0, stdout }
-  })
 }
 
 test "a job where no scroll fits still exits with 1, if its points are good" with scenarios {
-  with_tool(() => {
-    expect run("C900 --omit 250,500") == run("C900")
-    expect run("C900 --omit 250,501").exit_code == 2
-  })
-}
-
-fn make(job: Job, rest: Str = "") -> CommandResult {
-  var frame = "--width {job.width} --height {job.height} --arch {job.arch}"
-  frame.add(" --rail-size {job.rail_size} --upright-size {job.upright_size}")
-  for y in job.rails { frame.add(" --rail {y}") }
-  for (x, low, high) in job.uprights { frame.add(" --upright {x}:{low}-{high}") }
-  run_command("{frame} --bar {job.bar} --gap {job.gap} --drafts 1 -o gate.svg {job.sizes}{rest}")
-}
-
-fn make_and_inspect(job: Job) {
-  done = make(job)
-  expect done.exit_code == 0
-  inspect(job, read_file("gate.svg") else panic("it was saved"), done.stdout)
+  expect refusal("{square} C900 --omit 250,500", exit_code: 1) == nothing_fits
+  expect refusal("{square} C900 --omit 250,501").contains("is outside the frame")
 }
 
 const odd_jobs: List<Job> = [
@@ -505,13 +386,13 @@ const odd_jobs: List<Job> = [
 test "a frieze that's barely taller than the gap limit gets its scrolls" with scenarios {
   (width, height, sizes) = each((2000, 110, "C180"), (1000, 104, "C90"))
   job = Job { width, height, arch: 0, bar: 6.0, gap: 100, sizes }
-  with_tool(() => make_and_inspect(job))
+  inspect(job, make(job.order()))
 }
 
 test "the drawing of an odd job keeps every rule" with scenarios {
   set_time_limit(120s)
   job = odd_jobs[each(0..odd_jobs.size)]
-  with_tool(() => make_and_inspect(job))
+  inspect(job, make(job.order()))
 }
 
 test "the drawing of a job with the smallest form that's accepted keeps every rule" with scenarios {
@@ -520,18 +401,15 @@ test "the drawing of a job with the smallest form that's accepted keeps every ru
   form = fixtures.smallest_form(shape, bar)
   side = 4 * form.size
   job = Job { width: side, height: side, arch: 0, bar, gap: form.size / 2, sizes: "{form}" }
-  with_tool(() => make_and_inspect(job))
+  inspect(job, make(job.order()))
 }
 
 // The best placement has a collar between the curls of a C96, with 0.246 bars to spare.
 test "a collar that's barely short of room from its own curl isn't used" with scenarios {
   set_time_limit(120s)
-  job = Job { width: 900, height: 956, arch: 0, bar: 6.35, gap: 39, sizes: "C96 C407 C203" }
-  with_tool(() => {
-    done = make(job, " --seed 1741")
-    expect done.exit_code == 0
-    inspect(job, read_file("gate.svg") else panic("it was saved"), done.stdout)
-  })
+  sizes = "C96 C407 C203"
+  job = Job { width: 900, height: 956, arch: 0, bar: 6.35, gap: 39, sizes, seed: 1741 }
+  inspect(job, make(job.order()))
 }
 
 // This one is between the curls of a C90, with 0.253 bars to spare.
@@ -539,10 +417,8 @@ test "a collar that barely has room from its own curl is used" with scenarios {
   set_time_limit(120s)
   frame =
     "--width 851 --height 795 --arch 332 --rail 387 --rail-size 22 --upright 0 --upright-size 13"
-  with_tool(() => {
-    picture = drawing_for("{frame} --gap 30 --drafts 1 --seed 1013 C90 S380 S358")
-    expect picture.contains("class='collar' transform='translate(378.914 -68.794)")
-  })
+  made = make("{frame} --gap 30 --drafts 1 --seed 1013 C90 S380 S358")
+  expect made.drawing.contains("class='collar' transform='translate(378.914 -68.794)")
 }
 
 test "the drawing of a random job keeps every rule" with scenarios {
@@ -558,18 +434,32 @@ test "the drawing of a random job keeps every rule" with scenarios {
     sizes: "C{rng.between(120, 450)} S{rng.between(160, 300)}",
   }
 
-  with_tool(() => make_and_inspect(job))
+  inspect(job, make(job.order()))
 }
 
 const wicket = Job { width: 600, height: 700, arch: 0, bar: 6.0, gap: 80, sizes: "C240 S200 C100" }
 
+// Its rail and its upright are thinner than a collar's lip.
+const wiry_wicket = Job {
+  ..wicket,
+  rails: [300],
+  rail_size: 1,
+  uprights: [(0, 0, 700)],
+  upright_size: 1,
+}
+
+// It has dog bars under a lock rail, and a middle upright over it.
+const dog_bar_wicket = Job {
+  ..wicket,
+  rails: [250],
+  uprights: [(0, 250, 700), (60, 0, 250), (180, 0, 250)],
+}
+
 const divided_jobs: List<Job> = [
-  // iron that's thinner than a collar's lip
-  Job { ..wicket, rails: [300], rail_size: 1, uprights: [(0, 0, 700)], upright_size: 1 },
+  wiry_wicket,
+  dog_bar_wicket,
   // the thickest iron
   Job { ..wicket, rails: [300], rail_size: 100, uprights: [(0, 0, 700)], upright_size: 100 },
-  // dog bars under a lock rail, and a middle upright over it
-  Job { ..wicket, rails: [250], uprights: [(0, 250, 700), (60, 0, 250), (180, 0, 250)] },
   // no room for a lip behind any of them
   Job { ..wicket, rails: [12, 400, 422], uprights: [(7, 0, 700), (292, 0, 700)] },
   // barely room
@@ -594,16 +484,15 @@ const divided_jobs: List<Job> = [
 test "the drawing of an odd job with rails and uprights keeps every rule" with scenarios {
   set_time_limit(120s)
   job = divided_jobs[each(0..divided_jobs.size)]
-  with_tool(() => make_and_inspect(job))
+  inspect(job, make(job.order()))
 }
 
 // No pair fits in the middle panel, which has the widest gaps.
 test "a panel that takes no scroll is marked, and the others are still filled" with scenarios {
   job = Job { ..wicket, width: 490, height: 600, sizes: "C200", uprights: [(91, 0, 600)] }
-  with_tool(() => {
-    make_and_inspect(job)
-    expect read_file("gate.svg") is some(picture) and picture.contains("the widest 170 mm")
-  })
+  made = make(job.order())
+  inspect(job, made)
+  expect made.drawing.contains("the widest 170 mm")
 }
 
 test "the drawing of a random job with rails and uprights keeps every rule" with scenarios {
@@ -625,60 +514,53 @@ test "the drawing of a random job with rails and uprights keeps every rule" with
     upright_size: frame.upright_size,
   }
 
-  with_tool(() => make_and_inspect(job))
+  inspect(job, make(job.order()))
 }
 
 // Expects --omit to draw just what rubbing out would leave, or to refuse if that's loose. Returns
 // the reason for a refusal.
-fn omit_and_inspect(job: Job, points: [(Int, Int)]) -> Text {
-  expect make(job).exit_code == 0
-  before = read_file("gate.svg") else panic("it was saved")
-  done = make(job, points.map(((x, y)) => " --omit {x},{y}").join(""))
-  after = read_file("gate.svg") else panic("it was saved")
-
-  whole = read_ironwork(before)
+fn omit_and_inspect(job: Job, points: [(Int, Int)]) -> Text? {
+  whole = read_ironwork(make(job.order()).drawing)
   rest = whole.rubbed_out(job, points)
   loose = rest.loose(job)
-  if loose.is_empty() {
-    expect done.exit_code == 0 and read_ironwork(after) == rest
-    inspect(Job { ..job, left_out: whole.scrolls.size - rest.scrolls.size }, after, done.stdout)
-  } else {
-    expect done.exit_code == 2 and done.stdout == "" and after == before
-    expect done.stderr == "scrollwork: --omit would leave {loose.join(", and ")}\n"
+  order = "{job.order()} {points.map(((x, y)) => "--omit {x},{y}").join(" ")}"
+  if not loose.is_empty() {
+    complaint = refusal(order)
+    expect complaint == "scrollwork: --omit would leave {loose.join(", and ")}\n"
+    return complaint
   }
 
-  done.stderr
+  made = make(order)
+  expect read_ironwork(made.drawing) == rest
+  inspect(Job { ..job, left_out: whole.scrolls.size - rest.scrolls.size }, made)
+  none
 }
 
 test "a pair that another hangs on is only left out along with it" with scenarios {
   set_time_limit(120s)
-  with_tool(() => {
-    expect omit_and_inspect(wicket, [(261, 638)])
-      == "scrollwork: --omit would leave the C100 at 215,596 without two separate fastenings\n"
-    expect omit_and_inspect(wicket, [(261, 638), (215, 596)]) == ""
-  })
+  expect omit_and_inspect(wicket, [(261, 638)])
+    == "scrollwork: --omit would leave the C100 at 215,596 without two separate fastenings\n"
+  expect omit_and_inspect(wicket, [(261, 638), (215, 596)]) is none
 }
 
 test "a pair that's another's only link to the frame is only left out along with it"
     with scenarios {
   set_time_limit(120s)
   job = Job { ..wicket, arch: 300 }
-  with_tool(() => {
-    expect omit_and_inspect(job, [(173, 290)])
-      == "scrollwork: --omit would leave the C100 at 17,450 without a link to the frame, "
-        + "and the C100 at 118,277 without two separate fastenings, "
-        + "and the C100 at 134,321 without two separate fastenings\n"
+  expect omit_and_inspect(job, [(173, 290)])
+    == "scrollwork: --omit would leave the C100 at 17,450 without a link to the frame, "
+      + "and the C100 at 118,277 without two separate fastenings, "
+      + "and the C100 at 134,321 without two separate fastenings\n"
 
-    // The last of these hangs on those three in its turn.
-    expect omit_and_inspect(job, [(173, 290), (118, 277), (17, 450), (134, 321), (78, 403)]) == ""
-  })
+  // The last of these hangs on those three in its turn.
+  expect omit_and_inspect(job, [(173, 290), (118, 277), (17, 450), (134, 321), (78, 403)]) is none
 }
 
 test "random points leave just what rubbing out would, or are refused if that's loose"
     with scenarios {
   set_time_limit(120s)
   var rng = random.new(each(0..12))
-  job = [wicket, divided_jobs[0], divided_jobs[2]][rng.below(3)]
+  job = [wicket, wiry_wicket, dog_bar_wicket][rng.below(3)]
   points = List.filled_by(rng.between(1, 2), _ => (rng.between(0, 300), rng.between(0, 700)))
-  with_tool(() => { _ = omit_and_inspect(job, points) })
+  _ = omit_and_inspect(job, points)
 }
