@@ -1,33 +1,9 @@
 // Inspects a saved drawing against the spec's rules, as if with dividers. It shares none of the
 // program's geometry: it reads the SVG back, and treats each bar as a row of closely spaced dots.
 import vectors { vec2 }
-import ./commands { Output }
+import ./end_to_end/commands { Output }
+import ./end_to_end/jobs { Job }
 import ./svg_reader { Dot, Element, Picture, apart, number, numbers, read_picture }
-
-// Each upright is X, LOW and HIGH. They and the rails are in the order that they should be listed.
-pub data Job {
-  width: Int,
-  height: Int,
-  arch: Int,
-  bar: F64,
-  gap: Int,
-  sizes: Text,
-  rails: List<Int> = [],
-  rail_size: Int = 20,
-  uprights: List<(Int, Int, Int)> = [],
-  upright_size: Int = 12,
-  seed: Int = 1,
-  left_out: Int = 0,
-}
-
-// Returns the command line for one draft of the job.
-pub fn Job.order(self) -> Text {
-  var frame = "--width {@width} --height {@height} --arch {@arch}"
-  frame.add(" --rail-size {@rail_size} --upright-size {@upright_size}")
-  for y in @rails { frame.add(" --rail {y}") }
-  for (x, low, high) in @uprights { frame.add(" --upright {x}:{low}-{high}") }
-  "{frame} --bar {@bar} --gap {@gap} --seed {@seed} --drafts 1 {@sizes}"
-}
 
 // Where a rail or an upright should be, before the frame cuts it, and how its line should begin.
 data Strip { class: Text, low: Dot, high: Dot, size: F64, label: Text }

@@ -1,6 +1,6 @@
 // Runs the real main on a simulated machine. Each run starts afresh, with an old drawing on disk.
 import server/scenarios { CommandResult, read_file, run_command }
-import ./main as tool
+import /src/main as tool
 
 const old_drawing = "old"
 
