@@ -116,4 +116,4 @@ The last two are checked again when pairs are left out. They don't promise that 
 
 **Also only tested:** that a good pair is accepted, that a form is refused just when it's too tight, that a collar lies across its bars and they run right through it, that an opening gets one mark if one covers it, the lengths of rails and uprights, and how well the search fills a frame.
 
-src/inspection.tests reads saved drawings back, and measures them with none of the program's geometry. It looks at the view, the frame, the rails and the uprights, at each scroll's thickness, shape and size, at overlaps and symmetry, at whether each collar goes round its bars and has room beyond its lips, and at every line of the list. It cuts each collar in turn, to see that no scroll comes free. It also rolls a ball over the whole gate, to check the gaps and their marks to within 0.1 mm. For `--omit`, it rubs the pairs out of the whole drawing, and expects just what's left, or a refusal that names just the loose scrolls.
+src/inspection/ reads saved drawings back, and measures them with none of the program's geometry. It looks at the view, the frame, the rails and the uprights, at each scroll's thickness, shape and size, at overlaps and symmetry, at whether each collar goes round its bars and has room beyond its lips, and at every line of the list. It cuts each collar in turn, to see that no scroll comes free. It also rolls a ball over the whole gate, to check the gaps and their marks to within 0.1 mm. For `--omit`, it rubs the pairs out of the whole drawing, and expects just what's left, or a refusal that names just the loose scrolls.

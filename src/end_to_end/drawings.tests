@@ -3,7 +3,7 @@ import random
 import server/scenarios
 import /src/fixtures
 import /src/frames { Frame }
-import /src/inspection { inspect }
+import /src/inspection/inspector { inspect }
 import /src/scrolls { Shape }
 import ./commands { make }
 import ./jobs { Job, dog_bar_wicket, wicket, wiry_wicket }

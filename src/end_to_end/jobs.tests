@@ -1,4 +1,6 @@
 // Orders that are spelled out field by field, so that a drawing can be measured against them.
+import vectors { vec2 }
+import /src/inspection/svg_reader { Dot }
 
 // Each upright is X, LOW and HIGH. They and the rails are in the order that they should be listed.
 pub data Job {
@@ -23,6 +25,16 @@ pub fn Job.order(self) -> Text {
   for y in @rails { frame.add(" --rail {y}") }
   for (x, low, high) in @uprights { frame.add(" --upright {x}:{low}-{high}") }
   "{frame} --bar {@bar} --gap {@gap} --seed {@seed} --drafts 1 {@sizes}"
+}
+
+// Returns how far a dot of the drawing is inside the frame that was ordered.
+pub fn Job.inside_by(self, p: Dot) -> F64 {
+  (half, up, rise) = (F64(@width) / 2.0, -p.y, F64(@arch))
+  boxed = min(half - p.x.abs(), min(up, F64(@height) - up))
+  if @arch == 0 { return boxed }
+  radius = rise / 2.0 + half * half / rise / 2.0
+  above_centre = up - F64(@height) + radius
+  if above_centre < 0.0 { boxed } else { min(boxed, radius - vec2(p.x, above_centre).length()) }
 }
 
 pub const wicket = Job {

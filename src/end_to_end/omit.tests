@@ -1,7 +1,8 @@
 // Leaves pairs out of whole gates with --omit.
 import random
 import server/scenarios
-import /src/inspection { inspect, read_ironwork }
+import /src/inspection/inspector { inspect }
+import /src/inspection/omit_model { read_ironwork }
 import ./commands { make, refusal }
 import ./jobs { Job, dog_bar_wicket, wicket, wiry_wicket }
 
