@@ -15,7 +15,6 @@ pub data Job {
   uprights: List<(Int, Int, Int)> = [],
   upright_size: Int = 12,
   seed: Int = 1,
-  left_out: Int = 0,
 }
 
 // Returns the command line for one draft of the job.

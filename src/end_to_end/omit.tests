@@ -2,7 +2,10 @@
 import random
 import server/scenarios
 import /src/inspection/inspector { inspect }
-import /src/inspection/omit_model { read_ironwork }
+import /src/inspection/looseness { loose_irons }
+import /src/inspection/omit_model { ironwork, rubbed_out }
+import /src/inspection/svg_reader { read_picture }
+import /src/inspection/tracing { Tracing, of_class }
 import ./commands { make, refusal }
 import ./jobs { Job, dog_bar_wicket, wicket, wiry_wicket }
 
@@ -151,9 +154,9 @@ test "hanging scrolls are named with the other loose ones, and may be left out t
 // Expects --omit to draw just what rubbing out would leave, or to refuse if that's loose. Returns
 // the reason for a refusal.
 fn omit_and_inspect(job: Job, points: [(Int, Int)]) -> Text? {
-  whole = read_ironwork(make(job.order()).drawing)
-  rest = whole.rubbed_out(job, points)
-  loose = rest.loose(job)
+  whole = read_picture(make(job.order()).drawing)
+  rest = rubbed_out(job, whole, points)
+  loose = loose_irons(Tracing.of(job, rest))
   order = "{job.order()} {points.map(((x, y)) => "--omit {x},{y}").join(" ")}"
   if not loose.is_empty() {
     complaint = refusal(order)
@@ -162,8 +165,8 @@ fn omit_and_inspect(job: Job, points: [(Int, Int)]) -> Text? {
   }
 
   made = make(order)
-  expect read_ironwork(made.drawing) == rest
-  inspect(Job { ..job, left_out: whole.scrolls.size - rest.scrolls.size }, made)
+  expect ironwork(read_picture(made.drawing)) == ironwork(rest)
+  inspect(job, made, left_out: of_class(whole, "scroll").size - of_class(rest, "scroll").size)
   none
 }
 

@@ -2,10 +2,20 @@
 import vectors { vec2 }
 import /src/end_to_end/jobs { Job }
 import ./svg_reader { Dot, Picture, apart }
-import ./tracing { Iron, Strip, is_pale }
+import ./tracing { Strip, Tracing, is_pale }
+
+// Returns the centre and the radius of each mark.
+pub fn read_marks(picture: Picture) -> List<(Dot, F64)> {
+  var marks = List<(Dot, F64)>()
+  for index, element in picture.elements {
+    if element.get("class") == "gap" { marks.push(read_mark(picture, index)) }
+  }
+
+  marks
+}
 
 // A mark can be seen, and has its diameter written in it, unless its mirror image has that.
-pub fn read_mark(picture: Picture, index: Int) -> (Dot, F64) {
+fn read_mark(picture: Picture, index: Int) -> (Dot, F64) {
   (ball, label) = (picture.elements[index], picture.elements[index + 1])
   (centre, radius) = (vec2(ball.number("cx"), ball.number("cy")), ball.number("r"))
   expect not is_pale(ball.get("stroke")) and ball.number("stroke-width") > 0.0
@@ -55,7 +65,8 @@ fn is_allowed(job: Job, p: Dot, range: F64, ball: F64, marks: [(Dot, F64)]) -> B
     )
 }
 
-pub fn expect_gaps_marked(job: Job, irons: [Iron], strips: [Strip], marks: [(Dot, F64)]) {
+pub fn expect_gaps_marked(gate: Tracing, marks: [(Dot, F64)]) {
+  Tracing { job, irons, strips, .. } = gate
   dots = irons.flat_map(iron => iron.dots)
   for i, (centre, radius) in marks {
     // A mark is a ball over the limit, with its diameter rounded up to a whole millimetre.

@@ -1,17 +1,43 @@
-// Inspects a saved drawing against the spec's rules, as if with dividers. It shares none of the
-// program's geometry: it reads the SVG back, and treats each bar as a row of closely spaced dots.
+// Inspects a saved drawing against the spec's rules, as if with dividers. This folder shares none
+// of the program's geometry: it reads the SVG back, and treats each bar as a row of close dots.
 import vectors { vec2 }
 import /src/end_to_end/commands { Output }
 import /src/end_to_end/jobs { Job }
-import ./collar_checks { expect_fastened, expect_room, expect_spare, expect_wrapped }
-import ./gap_checks { expect_gaps_marked, read_mark }
+import ./collar_checks { expect_good_collar }
+import ./gap_checks { expect_gaps_marked, read_marks }
+import ./looseness { loose_irons }
 import ./svg_reader { Dot, Picture, apart, number, numbers, read_picture }
-import ./tracing {
-  Band, Iron, Strip, between, is_dark, is_pale, of_class, read_band, read_iron, strips_of,
+import ./tracing { Iron, Tracing, between, is_dark, is_pale, of_class }
+
+// `left_out` is how many scrolls the list should say were left out.
+pub fn inspect(job: Job, made: Output, left_out: Int = 0) {
+  picture = read_picture(made.drawing)
+  (gate, marks) = (Tracing.of(job, picture), read_marks(picture))
+
+  expect_frame(job, picture)
+  expect_members(gate, picture, made.list)
+
+  expect gate.irons.size > 0
+  expect_no_overlap(gate)
+  expect_mirrored(gate.irons)
+  for iron in gate.irons { expect_form(job, iron) }
+  for band in gate.bands {
+    expect_good_collar(gate, band)
+    expect [band.low, band.high].all(corner => picture.shows(band.place(corner), 0.0))
+    expect gate.bands.any(image => image.at == band.at * vec2(-1.0, 1.0))
+  }
+
+  expect loose_irons(gate) == []
+  expect_gaps_marked(gate, marks)
+
+  expect_caption(job, picture, made.list)
+  expect_bars_listed(gate.irons, made.list)
+  expect_summary(gate, marks, left_out, made.list)
 }
 
 // Each one is drawn solid, just where its strip is inside the frame, and is listed at that length.
-fn expect_members(job: Job, picture: Picture, strips: [Strip], list: Str) {
+fn expect_members(gate: Tracing, picture: Picture, list: Str) {
+  Tracing { job, strips, .. } = gate
   drawn = of_class(picture, "rail") + of_class(picture, "upright")
   paragraphs = list.split_text("\n\n").list()
   expect drawn.size == strips.size and paragraphs.size == if strips.is_empty() { 3 } else { 4 }
@@ -35,7 +61,8 @@ fn expect_members(job: Job, picture: Picture, strips: [Strip], list: Str) {
   expect strips.is_empty() or paragraphs[2] == lines.join("\n")
 }
 
-fn expect_no_overlap(job: Job, irons: [Iron], strips: [Strip]) {
+fn expect_no_overlap(gate: Tracing) {
+  Tracing { job, irons, strips, .. } = gate
   var dots = List<(Dot, Int)>()
   for owner, iron in irons { dots.append(iron.dots.map(dot => (dot, owner))) }
   dots.sort_by(((dot, _)) => dot.y)
@@ -107,12 +134,13 @@ fn expect_bars_listed(irons: [Iron], list: Str) {
   expect numbers(between(list, "\nAll ", "\n")) == [F64(irons.size), total]
 }
 
-fn expect_summary(job: Job, strips: [Strip], bands: [Band], marks: [(Dot, F64)], list: Str) {
+fn expect_summary(gate: Tracing, marks: [(Dot, F64)], left_out: Int, list: Str) {
+  Tracing { job, strips, bands, .. } = gate
   arch: Text = if job.arch > 0 { " arch {job.arch} mm," } else { "" }
   expect list.starts_with("Frame {job.width} x {job.height} mm,{arch} bar {job.bar} mm\n")
 
-  on_frame = bands.count(band => band.is_on_frame(job))
-  on_strips = bands.count(band => band.strip(strips) is not none)
+  on_frame = bands.count(band => band.is_on_frame)
+  on_strips = bands.count(band => band.strip is not none)
   rest = bands.size - on_frame - on_strips
   part: Text = if strips.is_empty() { "" } else { "{on_strips} to rails and uprights, " }
   expect between(list, "\nCollars: ", "\n")
@@ -123,7 +151,7 @@ fn expect_summary(job: Job, strips: [Strip], bands: [Band], marks: [(Dot, F64)],
     none => "none"
   }
 
-  last: Text = if job.left_out == 0 { "" } else { "Left out: {job.left_out} scrolls\n" }
+  last: Text = if left_out == 0 { "" } else { "Left out: {left_out} scrolls\n" }
   expect list.ends_with("\nGaps over {job.gap} mm: {gaps}\n{last}")
 }
 
@@ -170,36 +198,4 @@ fn expect_caption(job: Job, picture: Picture, list: Str) {
     expect picture.shows(start + vec2(0.6 * size * F64(row.text.size), 0.0), size / 2.0)
     above = start.y
   }
-}
-
-pub fn inspect(job: Job, made: Output) {
-  (picture, list) = (read_picture(made.drawing), made.list)
-  irons = of_class(picture, "scroll").map(element => read_iron(element, job.bar))
-  bands = of_class(picture, "collar").map(read_band)
-  collars = bands.map(band => band.at)
-  strips = strips_of(job)
-  var marks = List<(Dot, F64)>()
-  for index, element in picture.elements {
-    if element.get("class") == "gap" { marks.push(read_mark(picture, index)) }
-  }
-
-  expect irons.size > 0
-  expect_frame(job, picture)
-  expect_caption(job, picture, list)
-  expect_members(job, picture, strips, list)
-  expect_no_overlap(job, irons, strips)
-  expect_mirrored(irons)
-  for iron in irons { expect_form(job, iron) }
-  expect_fastened(job, irons, strips, bands)
-  for band in bands {
-    expect_wrapped(job, irons, strips, band)
-    expect_room(job, irons, strips, bands, band)
-    expect_spare(job, irons, strips, bands, band)
-    expect [band.low, band.high].all(corner => picture.shows(band.place(corner), 0.0))
-    expect collars.has(band.at * vec2(-1.0, 1.0))
-  }
-
-  expect_bars_listed(irons, list)
-  expect_summary(job, strips, bands, marks, list)
-  expect_gaps_marked(job, irons, strips, marks)
 }

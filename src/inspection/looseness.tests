@@ -1,33 +1,37 @@
 // Finds the scrolls of a drawing that aren't held firmly.
-import /src/end_to_end/jobs { Job }
 import ./svg_reader { apart }
-import ./tracing { Band, Iron, Strip }
+import ./tracing { Band, Tracing }
 
-// Returns the scrolls that no chain leads from to an anchor, given the bands on each scroll.
-fn unlinked(bands_on: [List<Band>], anchors: [Band], cut: Band?) -> List<Int> {
-  var anchored = copy anchors, loose = List.filled_by(bands_on.size, i => i)
-  while loose.find_where(i => bands_on[i].any(band => cut != band and anchored.has(band)))
+fn indexes_where(bands: [Band], test: fn(Band) -> Bool) -> List<Int> {
+  List.filled_by(bands.size, i => i).filter(i => test(bands[i]))
+}
+
+// Returns the scrolls that no chain leads from to a band on fixed iron, given the bands on each
+// scroll. Scrolls and bands are given by their indexes.
+fn unlinked(bands_on: [List<Int>], fixed: [Int], cut: Int?) -> List<Int> {
+  var linked = copy fixed, loose = List.filled_by(bands_on.size, i => i)
+  while loose.find_where(i => bands_on[i].any(band => cut != band and linked.has(band)))
       is some(next) {
-    anchored.append(bands_on[loose.remove(next)])
+    linked.append(bands_on[loose.remove(next)])
   }
 
   loose
 }
 
 // Describes each scroll that isn't held firmly, as a refusal should. This cuts every band in turn.
-pub fn loose_irons(job: Job, irons: [Iron], strips: [Strip], bands: [Band]) -> List<Text> {
-  range = job.bar / 2.0 + 0.1
-  bands_on = irons.map(
-    iron => bands.filter(band => band.touches(strips).any(at => iron.is_within(at, range)))
-  )
-  anchors = bands.filter(band => band.is_anchor(job, strips))
-  adrift = unlinked(bands_on, anchors, none)
-  hanging = bands.flat_map(band => unlinked(bands_on, anchors, band))
+pub fn loose_irons(gate: Tracing) -> List<Text> {
+  Tracing { irons, bands, .. } = gate
+  bands_on = irons.map(iron => indexes_where(bands, band => band.holds(iron)))
+  fixed = indexes_where(bands, band => band.is_on_fixed_iron())
+  adrift = unlinked(bands_on, fixed, none)
+  var hanging = Set<Int>()
+  for cut in 0..bands.size { hanging.extend(unlinked(bands_on, fixed, cut)) }
+
   var phrases = List<Text>()
   for i, iron in irons {
-    own = bands_on[i].flat_map(band => band.touches(strips)).filter(at => iron.is_within(at, range))
+    touches = bands_on[i].flat_map(band => bands[band].touches).filter(at => iron.is_touched_at(at))
     name = "the {iron.name} at {iron.dots[0].x.abs().round()},{(-iron.dots[0].y).round()}"
-    if not own.any(a => own.any(b => apart(a, b) >= iron.size() / 3.0)) {
+    if not touches.any(a => touches.any(b => apart(a, b) >= iron.size() / 3.0)) {
       phrases.push_unique("{name} without two separate fastenings")
     } else if adrift.has(i) {
       phrases.push_unique("{name} without a link to the frame")

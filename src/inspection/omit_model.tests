@@ -1,22 +1,18 @@
 // A model of --omit, which works on the drawing of the whole design.
 import vectors { vec2 }
 import /src/end_to_end/jobs { Job }
-import ./looseness { loose_irons }
-import ./svg_reader { Element, read_picture }
-import ./tracing { Iron, irons_within, of_class, read_band, read_iron, strips_of }
+import ./svg_reader { Element, Picture }
+import ./tracing { Iron, Tracing, of_class, read_band, read_iron }
 
-// The scrolls and the collars of a drawing, just as they're written.
-pub data Ironwork { scrolls: List<Element>, collars: List<Element> }
-
-pub fn read_ironwork(source: Str) -> Ironwork {
-  picture = read_picture(source)
-  Ironwork { scrolls: of_class(picture, "scroll"), collars: of_class(picture, "collar") }
+// Returns the elements that draw the scrolls and the collars, just as they're written.
+pub fn ironwork(picture: Picture) -> List<Element> {
+  of_class(picture, "scroll") + of_class(picture, "collar")
 }
 
 // Rubs out the scroll that's nearest each point, with its twin and their collars, as the smith
 // would.
-pub fn Ironwork.rubbed_out(self, job: Job, points: [(Int, Int)]) -> Ironwork {
-  (irons, strips) = (@scrolls.map(element => read_iron(element, job.bar)), strips_of(job))
+pub fn rubbed_out(job: Job, picture: Picture, points: [(Int, Int)]) -> Picture {
+  irons = Tracing.of(job, picture).irons
   var gone = List<Iron>()
   for (x, y) in points {
     for side in [1.0, -1.0] {
@@ -26,15 +22,11 @@ pub fn Ironwork.rubbed_out(self, job: Job, points: [(Int, Int)]) -> Ironwork {
     }
   }
 
-  scrolls = @scrolls.filter(element => not gone.has(read_iron(element, job.bar)))
-  collars = @collars.filter(
-    element => irons_within(gone, read_band(element).touches(strips), job.bar / 2.0 + 0.1)
-      .is_empty()
-  )
-  Ironwork { scrolls, collars }
-}
+  elements = picture.elements.filter(element => match element.get("class") {
+    "scroll" => not gone.has(read_iron(element, job.bar))
+    "collar" => not gone.any(iron => read_band(element, job).holds(iron))
+    else => true
+  })
 
-pub fn Ironwork.loose(self, job: Job) -> List<Text> {
-  irons = @scrolls.map(element => read_iron(element, job.bar))
-  loose_irons(job, irons, strips_of(job), @collars.map(read_band))
+  Picture { ..picture, elements }
 }
