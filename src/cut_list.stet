@@ -4,9 +4,10 @@ import ./frames { Frame, Position, Upright }
 import ./gates { Gate }
 import ./scrolls { Form, Length, Scroll }
 import ./surveys { Gap }
+import ./units { Millimetres, half_of, in_half_mm }
 
 // The straight bar that one scroll is bent from.
-data Piece { form: Form, length: Int }
+data Piece { form: Form, length: Millimetres }
 
 data Cut { piece: Piece, count: Int }
 
@@ -64,24 +65,24 @@ fn bar_table(gate: Gate) -> Text {
   unicode.format_table(rows, [:left, :right, :right, :right])
 }
 
-// A rail is longest along its lower face. Each end of a length in millimetres is that many half
-// millimetres from the centre line.
-fn rail_length(frame: Frame, y: Position) -> Int {
+// A rail is longest along its lower face, and each end is half its length from the centre line.
+fn rail_length(frame: Frame, y: Position) -> Millimetres {
+  lower_face = in_half_mm(y) - half_of(frame.rail_size)
   var length = 0
-  while frame.side_of(length, 2 * y - frame.rail_size) is :inside { length += 1 }
+  while frame.side_of(half_of(length), lower_face) is :inside { length += 1 }
   length
 }
 
 // An upright is longest where it's nearest to the centre line.
-fn upright_length(frame: Frame, upright: Upright) -> Int {
-  x = max(2 * upright.x - frame.upright_size, 0)
+fn upright_length(frame: Frame, upright: Upright) -> Millimetres {
+  x = max(in_half_mm(upright.x) - half_of(frame.upright_size), 0)
   (bottom, top) = frame.ends_of(upright)
   var length = 0
-  while bottom + 2 * length < top and frame.side_of(x, bottom + 2 * length) is :inside {
+  loop {
+    end = bottom + in_half_mm(length)
+    if end >= top or frame.side_of(x, end) is not :inside { return length }
     length += 1
   }
-
-  length
 }
 
 fn member_lines(frame: Frame) -> Text {

@@ -2,9 +2,10 @@
 import ./arcs { Approach, Arc, Edge, Point, distance, point }
 import ./members { Member, Thickness }
 import ./scrolls { Length }
+import ./units { HalfMm, Millimetres, half_of, in_half_mm }
 
 // A distance from the centre line or from the bottom.
-pub type Position = Int where 0 <= it <= 10_000
+pub type Position = Millimetres where 0 <= it <= 10_000
 
 pub fn position(digits: Str) -> Position? { Position.of(try digits.parse_digits(10)) }
 
@@ -20,7 +21,7 @@ pub Upright is Shown {
 pub data Frame {
   width: Length,
   height: Length,
-  rise: Int = 0,
+  rise: Millimetres = 0,
   rails: List<Position> = [],
   rail_size: Thickness = 20,
   uprights: List<Upright> = [],
@@ -104,24 +105,26 @@ pub fn Frame.has_members(self) -> Bool { not (@rails.is_empty() and @uprights.is
 
 pub type Side = inside | on_edge | outside
 
-// Says which side of the frame's sides and top a point is on. The point is in half millimetres,
-// as every face of a member can be, so that no rounding can tip the answer.
-pub fn Frame.side_of(self, x: Int, y: Int) -> Side {
-  depth = 2 * @height - y
-  spare = if 0 <= depth < 2 * @rise {
-    depth * (@width * @width + 4 * @rise * @rise) - 2 * @rise * (x * x + depth * depth)
+// Says which side of the frame's sides and top a point is on. No rounding can tip the answer.
+pub fn Frame.side_of(self, x: HalfMm, y: HalfMm) -> Side {
+  // These all count half millimetres, as plain numbers that can be multiplied.
+  (side, rise) = (Int(half_of(@width)), Int(in_half_mm(@rise)))
+  (across, depth) = (Int(x).abs(), Int(in_half_mm(@height) - y))
+  spare = if 0 <= depth < rise {
+    depth * (side * side + rise * rise) - rise * (across * across + depth * depth)
   } else {
-    min(@width - x.abs(), depth)
+    min(side - across, depth)
   }
 
   if spare > 0 { :inside } else if spare == 0 { :on_edge } else { :outside }
 }
 
-// Returns the heights of an upright's ends in half millimetres, before any arch cuts it.
-pub fn Frame.ends_of(self, upright: Upright) -> (Int, Int) {
+// Returns the heights of an upright's ends, before any arch cuts it.
+pub fn Frame.ends_of(self, upright: Upright) -> (HalfMm, HalfMm) {
+  (low, high) = (in_half_mm(upright.low), in_half_mm(upright.high))
   (
-    if upright.low == 0 { 0 } else { 2 * upright.low + @rail_size },
-    if upright.high == @height { 2 * @height } else { 2 * upright.high - @rail_size },
+    if upright.low == 0 { low } else { low + half_of(@rail_size) },
+    if upright.high == @height { high } else { high - half_of(@rail_size) },
   )
 }
 
@@ -138,8 +141,8 @@ pub fn Frame.upright_member(self, upright: Upright) -> Member {
     kind: :upright,
     left: x - half,
     right: x + half,
-    bottom: F64(bottom) / 2.0,
-    top: F64(top) / 2.0,
+    bottom: bottom.in_mm(),
+    top: top.in_mm(),
   }
 }
 

@@ -50,7 +50,7 @@ test "the exact side of a point agrees with its clearance" {
         :on_edge
       }
 
-      expect frame.side_of(x, y) == side
+      expect frame.side_of(HalfMm(x), HalfMm(y)) == side
     }
   }
 }

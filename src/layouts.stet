@@ -1,5 +1,6 @@
 // Decides whether a frame's rails and uprights can be built where the smith has put them.
 import ./frames { Frame, Upright }
+import ./units { HalfMm, Millimetres, half_of, in_half_mm }
 
 pub type Fault =
   | rail_meets_frame(Int)
@@ -29,9 +30,10 @@ fn upright_fault(frame: Frame, upright: Upright) -> Fault? {
   claim (result is none) == stands_in(frame, upright)
 
   Upright { x, low, high } = upright
-  outer_face = 2 * x + frame.upright_size  // in half millimetres
-  if outer_face >= frame.width { return :upright_meets_side(upright) }
-  if x > 0 and 2 * x <= frame.upright_size { return :upright_meets_image(upright) }
+  inner_face = in_half_mm(x) - half_of(frame.upright_size)
+  outer_face = in_half_mm(x) + half_of(frame.upright_size)
+  if outer_face >= half_of(frame.width) { return :upright_meets_side(upright) }
+  if x > 0 and inner_face <= 0 { return :upright_meets_image(upright) }
   if low != 0 and not frame.rails.has(low) { return :wrong_low(upright) }
   if high <= low or high != frame.height and not frame.rails.has(high) {
     return :wrong_high(upright)
@@ -47,7 +49,7 @@ fn upright_fault(frame: Frame, upright: Upright) -> Fault? {
 }
 
 // If one ends at the rail where the other begins, that rail is between them.
-fn uprights_meet(a: Upright, b: Upright, size: Int) -> Bool {
+fn uprights_meet(a: Upright, b: Upright, size: Millimetres) -> Bool {
   (a.x - b.x).abs() <= size and a.low < b.high and b.low < a.high
 }
 
@@ -55,7 +57,10 @@ pub fn fault_in(frame: Frame) -> Fault? {
   claim (result is none) == (rails_fit(frame) and uprights_fit(frame))
 
   for i, y in frame.rails {
-    if 2 * min(y, frame.height - y) <= frame.rail_size { return :rail_meets_frame(y) }
+    if in_half_mm(min(y, frame.height - y)) <= half_of(frame.rail_size) {
+      return :rail_meets_frame(y)
+    }
+
     for other in frame.rails[..i] {
       if (y - other).abs() <= frame.rail_size { return :rails_meet(other, y) }
     }
@@ -74,7 +79,8 @@ pub fn fault_in(frame: Frame) -> Fault? {
   none
 }
 
-// These give the rules by where the faces of the iron are, in half millimetres.
+// These give the rules by where the faces of the iron are. They count half millimetres in plain
+// numbers, so a face is at twice its position, plus or minus its thickness.
 spec fn rails_fit(frame: Frame) -> Bool {
   size = frame.rail_size
   every i, y in frame.rails {
@@ -97,9 +103,15 @@ spec fn stands_in(frame: Frame, upright: Upright) -> Bool {
     and outer < frame.width
     and low < high
     and (low == 0
-      or frame.rails.has(low) and frame.side_of(outer, 2 * low + frame.rail_size) is not :outside)
+      or frame.rails.has(low)
+        and is_in_frame(frame, HalfMm(outer), HalfMm(2 * low + frame.rail_size)))
     and (high == frame.height
-      or frame.rails.has(high) and frame.side_of(outer, 2 * high - frame.rail_size) is not :outside)
+      or frame.rails.has(high)
+        and is_in_frame(frame, HalfMm(outer), HalfMm(2 * high - frame.rail_size)))
+}
+
+spec fn is_in_frame(frame: Frame, x: HalfMm, y: HalfMm) -> Bool {
+  frame.side_of(x, y) is not :outside
 }
 
 spec fn are_apart(frame: Frame, inner: Upright, outer: Upright) -> Bool {

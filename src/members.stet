@@ -1,8 +1,9 @@
 // The iron of a rail or an upright, which are the gate's members.
 import ./arcs { Edge, Point, point }
+import ./units { Millimetres }
 
 // The thickness of a member, as seen from the front of the gate.
-pub type Thickness = Int where 1 <= it <= 100
+pub type Thickness = Millimetres where 1 <= it <= 100
 
 pub type Kind = rail | upright
 

@@ -3,6 +3,7 @@ import ./arcs { Point, point }
 import ./firmness { Loose }
 import ./frames { Frame, Position, position }
 import ./gates { Gate }
+import ./units { in_half_mm }
 
 // A point of the right half, from the centre line and from the bottom.
 pub data Spot { x: Position, y: Position }
@@ -22,7 +23,9 @@ pub Spot is FromText {
 
 fn Spot.point(self) -> Point { point(F64(@x), F64(@y)) }
 
-pub fn Spot.is_outside(self, frame: Frame) -> Bool { frame.side_of(2 * @x, 2 * @y) is :outside }
+pub fn Spot.is_outside(self, frame: Frame) -> Bool {
+  frame.side_of(in_half_mm(@x), in_half_mm(@y)) is :outside
+}
 
 pub type Fault = no_scrolls | would_loosen(List<Loose>)
 

@@ -1,8 +1,9 @@
 // The smith's forms, and the scrolls that come off them. A scroll is the centre line of its bar,
 // made of arcs as if it were laid out with compasses.
 import ./arcs { Arc, Point, distance, heading, mirror, point }
+import ./units { Millimetres }
 
-pub type Length = Int where 1 <= it <= 10_000
+pub type Length = Millimetres where 1 <= it <= 10_000
 
 // The thickness of the bar, as seen from the front of the gate.
 pub type Bar = F64 where 1.0 <= it <= 100.0, "must be from 1 to 100"
@@ -130,7 +131,7 @@ pub fn Scroll.bar_ends(self) -> [Point; 2] {
 }
 
 // The length of straight bar to cut, to the next whole millimetre.
-pub fn Scroll.bar_length(self) -> Int {
+pub fn Scroll.bar_length(self) -> Millimetres {
   @arcs.sum(arc => arc.length()).ceil().to_int() else panic("a scroll has a finite length")
 }
 
