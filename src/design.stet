@@ -12,6 +12,7 @@ import ./openings { Openings }
 import ./pairs { Pair }
 import ./scrolls { Bar, Form, Length, Scroll }
 import ./surveys { Gap, Survey }
+import ./units { Millimetres }
 
 pub type Drafts = Int where it >= 1
 
@@ -56,7 +57,7 @@ fn propose(gate: Gate, survey: Survey, opening: Gap, blank: Scroll, edit rng: ra
 }
 
 // How much a gap counts against the design.
-fn excess(width: Int, limit: Length) -> F64 {
+fn excess(width: Millimetres, limit: Length) -> F64 {
   if width <= limit { 0.0 } else { 1.0 + (F64(width) / F64(limit)).ln() }
 }
 
@@ -158,9 +159,9 @@ fn fill(
 }
 
 // The widest gap is 0 if no gap is over the limit.
-data Draft { gate: Gate, widest_gap: Int }
+data Draft { gate: Gate, widest_gap: Millimetres }
 
-spec fn bare_gap(order: Order) -> Int {
+spec fn bare_gap(order: Order) -> Millimetres {
   gaps.widest_mark(Gate.new(order.frame, order.bar), order.gap_limit)
 }
 

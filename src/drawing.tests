@@ -1,4 +1,5 @@
 import ./fixtures { beside_upright, gate_of, two_pair_gate, upright }
+import ./units { Steps }
 
 test "the drawing has each scroll, collar and mark, and the list" {
   picture = svg(two_pair_gate(), [Gap { x: 201, y: 13_000, width: 301 }], 100)
@@ -14,7 +15,7 @@ expect frame_outline(Frame { width: 600, height: 800, rise: 100 })
   == "M -300 0 H 300 V -700 A 500 500 0 0 0 -300 -700 Z"
 
 test "mirrored marks don't print one label over the other" {
-  (x, labels) = each((100, 1), (4000, 2))
+  (x, labels) = each((Steps(100), 1), (Steps(4000), 2))
   marks = [Gap { x, y: 13_000, width: 114 }, Gap { x: -x, y: 13_000, width: 114 }]
   expect svg(two_pair_gate(), marks, 100).count(">114<") == labels
 }

@@ -4,6 +4,12 @@ import ./gates { Gate }
 import ./openings { Openings, covers, is_marked, is_under }
 import ./scrolls { Length }
 import ./surveys { Gap, Patch, Survey, point_at }
+import ./units { Millimetres, Steps, in_steps }
+
+// An opening's middle is only found roughly, in strides that are a fixed share of its widest ball,
+// so that a large opening takes no longer than a small one.
+const strides_per_ball = 40
+const least_stride: Steps = 4
 
 // Returns the marks of both halves, widest first.
 pub fn marks_for(gate: Gate, limit: Length) -> List<Gap> {
@@ -24,7 +30,7 @@ pub fn marks_for(gate: Gate, limit: Length) -> List<Gap> {
 }
 
 // Returns the width of the widest mark, or 0 if there's none, without finding the others.
-pub fn widest_mark(gate: Gate, limit: Length) -> Int {
+pub fn widest_mark(gate: Gate, limit: Length) -> Millimetres {
   claim every ball: Gap {
     if ball.width > limit and Survey.of(gate).bounds(ball) { ball.width <= result }
   }
@@ -72,7 +78,7 @@ spec fn is_mirror_image(a: Gap, b: Gap) -> Bool {
   b.x == -a.x and b.y == a.y and b.width == a.width
 }
 
-proof fn mirroring_keeps_cover(right: Gap, left: Gap, x: Int, y: Int) {
+proof fn mirroring_keeps_cover(right: Gap, left: Gap, x: Steps, y: Steps) {
   about is_mirror_image(right, left), is_under(right, x, y)
   claim if is_mirror_image(right, left) and is_under(right, x, y) { is_under(left, -x, y) }
 }
@@ -97,9 +103,9 @@ fn choose_marks(survey: Survey, limit: Length) -> List<Gap> {
   openings.passed
 }
 
-// Floods the gap's opening in strides of so many steps, and returns the points just outside it.
+// Floods the gap's opening a stride at a time, and returns the points just outside it.
 // Returns none if it's too long for one mark, or has one already.
-fn rim_around(gap: Gap, stride: Int, survey: Survey, openings: Openings) -> List<Point>? {
+fn rim_around(gap: Gap, stride: Steps, survey: Survey, openings: Openings) -> List<Point>? {
   half = surveys.right_half(survey.frame)
   var rim = List<Point>(), seen = Set.of([(gap.x, gap.y)]), wet: List<Gap> = [gap]
   while wet.pop() is some(from) {
@@ -127,10 +133,9 @@ fn centred(gap: Gap, survey: Survey, openings: Openings) -> Gap {
   claim result.width == gap.width
   claim if survey.measures(gap) { survey.measures(result) }
 
-  stride = max(gap.width / 2, 4)
+  stride = max(in_steps(gap.width) / strides_per_ball, least_stride)
   rim = rim_around(gap, stride, survey, openings) else return gap
-  stride_mm = F64(stride) / F64(surveys.steps_per_mm)
-  var best = gap, least = F64(gap.width) / 2.0 + 2.0 * stride_mm
+  var best = gap, least = F64(gap.width) / 2.0 + 2.0 * stride.in_mm()
 
   // A mark on the centre line stays there, or it would become two.
   half = surveys.right_half(survey.frame)
@@ -146,7 +151,7 @@ fn centred(gap: Gap, survey: Survey, openings: Openings) -> Gap {
       (best, least) = (ball, farthest)
     }
 
-    if farthest - patch.reach() < least - stride_mm / 8.0
+    if farthest - patch.reach() < least - stride.in_mm() / 8.0
         and patch.halves() is some((first, second)) {
       patches.extend([first, second])
     }

@@ -56,7 +56,7 @@ test "an opening that's too long for one mark gets more" {
 // Returns the right half of each opening, as its gaps on a grid of half millimetres.
 fn flooded(survey: Survey, limit: Length) -> List<List<Gap>> {
   half = surveys.right_half(survey.frame)
-  var all = List<List<Gap>>(), dry = Set<(Int, Int)>()
+  var all = List<List<Gap>>(), dry = Set<(Steps, Steps)>()
   for y in 0..=half.top by 10 {
     for x in 0..=half.right by 10 {
       if survey.gap_at(x, y).width > limit { dry.add((x, y)) }
@@ -64,12 +64,14 @@ fn flooded(survey: Survey, limit: Length) -> List<List<Gap>> {
   }
 
   for start in dry.keys() {
-    var opening = List<Gap>(), next: List<(Int, Int)> = [start]
+    var opening = List<Gap>(), next: List<(Steps, Steps)> = [start]
     while next.pop() is some((x, y)) {
       if not dry.has((x, y)) { continue }
       _ = dry.swap_remove((x, y))
       opening.push(survey.gap_at(x, y))
-      for i in 0..9 { next.push((x + 10 * (i % 3 - 1), y + 10 * (i / 3 - 1))) }
+      for i in 0..9 {
+        next.push((x + Steps(10) * (i % 3 - 1), y + Steps(10) * (i / 3 - 1)))
+      }
     }
 
     if not opening.is_empty() { all.push(opening) }

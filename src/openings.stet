@@ -2,7 +2,8 @@
 // the patch that could hold the widest gap, and drops any that can't hold one over the limit.
 import ./frames { Frame }
 import ./scrolls { Length }
-import ./surveys { Gap, Patch, Survey, steps_per_mm }
+import ./surveys { Gap, Patch, Survey }
+import ./units { Millimetres, Steps, in_steps, steps_per_mm }
 
 // Whether the patch is inside the gap's ball, along with the half step around it. So the ball also
 // holds the centres that lie between places.
@@ -13,18 +14,19 @@ pub fn covers(gap: Gap, patch: Patch) -> Bool {
     }
   }
 
-  across = 2 * max(gap.x - patch.left, patch.right - gap.x) + 1
-  up = 2 * max(gap.y - patch.bottom, patch.top - gap.y) + 1
-  diameter = gap.width * steps_per_mm
+  // These count steps, and are doubled so that the half step is whole.
+  across = 2 * Int(max(gap.x - patch.left, patch.right - gap.x)) + 1
+  up = 2 * Int(max(gap.y - patch.bottom, patch.top - gap.y)) + 1
+  diameter = Int(in_steps(gap.width))
   across * across + up * up <= diameter * diameter
 }
 
 // Whether (x, y), and all that's within half a step of it each way, is inside the mark's ball.
-pub spec fn is_under(mark: Gap, x: Int, y: Int) -> Bool {
+pub spec fn is_under(mark: Gap, x: Steps, y: Steps) -> Bool {
   opaque
 
-  across = 2 * (x - mark.x).abs() + 1
-  up = 2 * (y - mark.y).abs() + 1
+  across = 2 * (Int(x) - Int(mark.x)).abs() + 1
+  up = 2 * (Int(y) - Int(mark.y)).abs() + 1
   across * across + up * up <= mark.width * steps_per_mm * (mark.width * steps_per_mm)
 }
 
@@ -34,7 +36,7 @@ pub spec fn is_marked(marks: [Gap], ball: Gap) -> Bool {
 }
 
 // A patch that's still to be looked at, in which no gap is wider than `bound`.
-data Lead { patch: Patch, bound: Int }
+data Lead { patch: Patch, bound: Millimetres }
 
 // Of gaps that are equally wide, one on the centre line comes first, since it needs no second mark
 // for its mirror image. After that it's the lowest, so that a tall frame is filled from the bottom.
@@ -80,7 +82,7 @@ pub fn Openings.of(survey: Survey, limit: Length) -> Openings {
 }
 
 // Whether the patch is inside a ball that's been passed over, and is at least this wide.
-pub fn Openings.is_passed(self, patch: Patch, width: Int) -> Bool {
+pub fn Openings.is_passed(self, patch: Patch, width: Millimetres) -> Bool {
   claim if result {
     every ball: Gap {
       if patch.has(ball.x, ball.y) and ball.width <= width { is_marked(@passed, ball) }

@@ -31,13 +31,17 @@ fn scattered(members: Int, edit rng: random.Rng) -> (Survey, List<Scroll>) {
   (survey, all)
 }
 
+fn random_steps(low: Steps, high: Steps, edit rng: random.Rng) -> Steps {
+  Steps(rng.between(Int(low), Int(high)))
+}
+
 test "the tiles give the same gap as measuring against every scroll and member" {
   var rng = random.new(each(0..40))
   (survey, all) = scattered(each(0, 2, 6), edit rng)
   members = survey.frame.members()
   half = right_half(survey.frame)
   for _ in 0..5000 {
-    (x, y) = (rng.below(half.right + 1), rng.below(half.top + 1))
+    (x, y) = (random_steps(0, half.right, edit rng), random_steps(0, half.top, edit rng))
     var clearance = survey.frame.clearance(point_at(x, y))
     for member in members { clearance = min(clearance, member.clearance(point_at(x, y))) }
     for scroll in all {
@@ -54,12 +58,16 @@ test "no gap in a patch is over its bound" {
   half = right_half(survey.frame)
   for _ in 0..2000 {
     size = 1 << rng.below(14)
-    (left, bottom) = (rng.below(half.right + 1), rng.below(half.top + 1))
-    (right, top) =
-      (min(left + rng.below(size), half.right), min(bottom + rng.below(size), half.top))
+    (left, bottom) = (random_steps(0, half.right, edit rng), random_steps(0, half.top, edit rng))
+    (right, top) = (
+      min(left + Steps(rng.below(size)), half.right),
+      min(bottom + Steps(rng.below(size)), half.top),
+    )
     bound = survey.bound(Patch { left, right, bottom, top })
-    for x in [left, rng.between(left, right), right] {
-      for y in [bottom, rng.between(bottom, top), top] { expect survey.gap_at(x, y).width <= bound }
+    for x in [left, random_steps(left, right, edit rng), right] {
+      for y in [bottom, random_steps(bottom, top, edit rng), top] {
+        expect survey.gap_at(x, y).width <= bound
+      }
     }
 
     if size == 1 { expect bound == survey.gap_at(left, bottom).width }
@@ -70,5 +78,6 @@ test "a patch in the middle of a long panel is bounded by the panel's breadth" {
   uprights = [fixtures.upright(56, 0, 900)]
   survey = Survey.of(Gate.new(Frame { width: 324, height: 1010, rails: [900], uprights }, 6.0))
   (x, y) = each((0, 9000), (2240, 9000), (1000, 19_200))
-  expect survey.bound(Patch { left: x, right: x + 200, bottom: y, top: y + 100 }) == 100
+  (left, bottom) = (Steps(x), Steps(y))
+  expect survey.bound(Patch { left, right: left + 200, bottom, top: bottom + 100 }) == 100
 }
