@@ -5,16 +5,26 @@ import ./frames { Frame }
 import ./members { Member }
 import ./scrolls { Bar, Scroll }
 
-// A collar stands this far proud of each bar, and reaches this far along them each way.
-pub fn lip(bar: Bar) -> F64 { 0.35 * bar }
+// A collar stands proud of its bars by a lip at each end, and the smith needs room to spare beyond
+// that to close it.
+const lip_in_bars = 0.35
+const spare_in_bars = 0.25
+
+pub fn lip(bar: Bar) -> F64 { lip_in_bars * bar }
+
+// A collar reaches this far along its bars each way.
 pub fn half_width(bar: Bar) -> F64 { 0.8 * bar }
+
+// How far a collar's room reaches from where its bars touch: one bar, the lip and what's to spare.
+// A collar between two scrolls fits in a circle of this radius, corners and all.
+fn collar_radius(bar: Bar) -> F64 { (1.0 + lip_in_bars + spare_in_bars) * bar }
 
 // Whether a scroll leaves too little room for a collar that holds it. The collar could hang off the
 // end of the bar, or have another turn of the curl within a quarter of a bar beyond a lip.
 pub fn cramps_collar(scroll: Scroll, collar: Collar, bar: Bar) -> Bool {
   if scroll.bar_ends().any(end => distance(end, collar.at) < collar_radius(bar)) { return true }
 
-  to_end = collar.across * (bar + lip(bar) + bar / 4.0)
+  to_end = collar.across * collar_radius(bar)
   for end in [collar.at + to_end, collar.at - to_end] {
     // This walks along the end of that room, as far at a time as the nearest iron allows. Even the
     // least step is so short that only a sliver, too thin to draw, could reach in unseen.
@@ -29,14 +39,15 @@ pub fn cramps_collar(scroll: Scroll, collar: Collar, bar: Bar) -> Bool {
   false
 }
 
-// A collar between two scrolls fits in a circle of this radius.
-fn collar_radius(bar: Bar) -> F64 { 1.6 * bar }
-
 // Tests the centre of each circle that the collar needs. One round a member has a second circle for
 // its far end. What's between them lies on the member, where nothing can get without meeting one.
 fn any_centre(collar: Collar, bar: Bar, test: fn(Point) -> Bool) -> Bool {
   if test(collar.at) { return true }
   :member(member) = collar.support else return false
+
+  // This is how much iron the collar holds behind the touch. A circle allows for one bar of that,
+  // so the second is one bar in from the far end, and a member that's no thicker needs only the
+  // first.
   behind = member.thickness() + if member.is_middle_upright() { bar } else { 0.0 }
   behind > bar and test(collar.at - collar.across * (behind - bar))
 }

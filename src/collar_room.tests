@@ -4,6 +4,8 @@ import ./arcs { point }
 import ./fixtures { beside_upright, collar_at, empty_gate, gate_of, level_pair, upright }
 import ./scrolls { Form, Shape }
 
+expect collar_radius(1.0) == 1.6
+
 test "collars clash if their circles overlap" {
   (apart, clash) = each((19.1, true), (19.3, false))
   expect collars_clash(collar_at(50.0, 50.0), collar_at(50.0, 50.0 + apart), 6.0) == clash
