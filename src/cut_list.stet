@@ -2,6 +2,7 @@
 import unicode
 import ./frames { Frame, Position, Upright }
 import ./gates { Gate }
+import ./plans { Plan }
 import ./scrolls { Form, Length, Scroll }
 import ./surveys { Gap }
 import ./units { Millimetres, half_of, in_half_mm }
@@ -115,7 +116,8 @@ fn gap_line(marks: [Gap], limit: Length) -> Text {
   "Gaps over {limit} mm: {marks.size} marked, the widest {widest.width} mm"
 }
 
-pub fn text(gate: Gate, marks: [Gap], limit: Length, left_out: Int? = none) -> Text {
+pub fn text(plan: Plan) -> Text {
+  Plan { gate, gap_limit, marks, left_out } = plan
   frame = gate.frame
   arch: Text = if frame.rise > 0 { ", arch {frame.rise} mm" } else { "" }
   last_line: Text = if left_out is some(count) { "Left out: {count} scrolls\n" } else { "" }
@@ -124,7 +126,7 @@ pub fn text(gate: Gate, marks: [Gap], limit: Length, left_out: Int? = none) -> T
 
     {bar_table(gate)}
     {member_lines(frame)}{collar_line(gate)}
-    {gap_line(marks, limit)}
+    {gap_line(marks, gap_limit)}
     {last_line}
     """
 }

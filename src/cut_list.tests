@@ -1,9 +1,9 @@
-import ./fixtures { beside_upright, gate_of, two_pair_gate, upright }
+import ./fixtures { beside_upright, gate_of, plan_of, two_pair_gate, upright }
 
 // By hand, a C is 2 * 7.7257 units of bar, and 2 * 2.2521 units long. So 293.9 mm takes 1008.2 mm.
 test "the list has the bars, the collars and the gaps" {
   marks = [Gap { x: 0, y: 13_000, width: 310 }, Gap { x: 0, y: 1800, width: 180 }]
-  expect text(two_pair_gate(), marks, 100) == """
+  expect text(plan_of(two_pair_gate(), marks)) == """
     Frame 600 x 800 mm, bar 6 mm
 
     Scroll  Count  Each (mm)  Total (mm)
@@ -21,7 +21,7 @@ expect gap_line([], 120) == "Gaps over 120 mm: none"
 test "a collar round twins and a middle upright counts once, among those to uprights" {
   (x, count) = each((0, 1), (100, 2))
   (frame, pair) = beside_upright(x, 12)
-  expect text(gate_of([pair], frame), [], 100).ends_with("""
+  expect text(plan_of(gate_of([pair], frame))).ends_with("""
     2018
 
     Upright at {x}, from 0 to 800: {count} x 800 mm, 12 mm thick

@@ -3,12 +3,12 @@ import markup
 import ./arcs { Point, point }
 import ./collar_room
 import ./collars { Collar }
-import ./cut_list
 import ./frames { Frame }
 import ./gates { Gate }
 import ./members { Member }
 import ./pairs
-import ./scrolls { Bar, Length, Scroll }
+import ./plans { Plan }
+import ./scrolls { Bar, Scroll }
 import ./surveys { Gap }
 
 const paper = "#faf6ec"
@@ -118,10 +118,12 @@ fn mark_shape(mark: Gap) -> Html {
     """
 }
 
-pub fn svg(gate: Gate, marks: [Gap], limit: Length, left_out: Int? = none) -> Text {
+// The caption is written under the gate.
+pub fn svg(plan: Plan, caption: Str) -> Text {
+  Plan { gate, marks, .. } = plan
   frame = gate.frame
   thickness = frame_thickness(gate.bar)
-  lines = cut_list.text(gate, marks, limit, left_out).lines().map(line => "{line}")
+  lines = caption.lines()
   font_size = F64(frame.width + frame.height) / 110.0
   line_height = 1.4 * font_size
   margin = thickness + 2.5 * font_size
@@ -129,10 +131,10 @@ pub fn svg(gate: Gate, marks: [Gap], limit: Length, left_out: Int? = none) -> Te
   height = F64(frame.height) + 2.0 * margin + F64(lines.size + 1) * line_height
   (left, top) = (number(-width / 2.0), number(-F64(frame.height) - margin))
 
-  var caption = List<Html>()
+  var rows = List<Html>()
   for index, line in lines {
     y = number(margin + F64(index) * line_height)
-    caption.push(
+    rows.push(
       "<text x='{number(margin - width / 2.0)}' y='{y}' xml:space='preserve'>{line}</text>\n"
     )
   }
@@ -155,7 +157,7 @@ pub fn svg(gate: Gate, marks: [Gap], limit: Length, left_out: Int? = none) -> Te
     <g fill='{brass}' stroke='{iron}' stroke-width='{number(gate.bar / 8.0)}'>
     {collar_shapes(gate)}</g>
     <g fill='{iron}' font-family='monospace' font-size='{number(font_size)}'>
-    {caption}</g>
+    {rows}</g>
     </svg>
 
     """

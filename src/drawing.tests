@@ -1,8 +1,10 @@
-import ./fixtures { beside_upright, gate_of, two_pair_gate, upright }
+import ./cut_list
+import ./fixtures { beside_upright, gate_of, plan_of, two_pair_gate, upright }
 import ./units { Steps }
 
 test "the drawing has each scroll, collar and mark, and the list" {
-  picture = svg(two_pair_gate(), [Gap { x: 201, y: 13_000, width: 301 }], 100)
+  plan = plan_of(two_pair_gate(), [Gap { x: 201, y: 13_000, width: 301 }])
+  picture = svg(plan, cut_list.text(plan))
   expect picture.count("class='scroll'") == 4 and picture.count("<title>C300</title>") == 4
   expect picture.count("class='collar'") == 8 and picture.contains("Collars: 8 ")
   expect picture.contains("translate({each(-300, 0, 300)} -400)")
@@ -17,13 +19,13 @@ expect frame_outline(Frame { width: 600, height: 800, rise: 100 })
 test "mirrored marks don't print one label over the other" {
   (x, labels) = each((Steps(100), 1), (Steps(4000), 2))
   marks = [Gap { x, y: 13_000, width: 114 }, Gap { x: -x, y: 13_000, width: 114 }]
-  expect svg(two_pair_gate(), marks, 100).count(">114<") == labels
+  expect svg(plan_of(two_pair_gate(), marks), "").count(">114<") == labels
 }
 
 test "a collar goes right round an upright, and round both twins at a middle one" {
   (x, count, width) = each((0, 1, "46.2"), (100, 2, "40.2"))
   (frame, pair) = beside_upright(x, 30)
-  picture = svg(gate_of([pair], frame), [], 100)
+  picture = svg(plan_of(gate_of([pair], frame)), "")
   expect picture.count("class='upright'") == count and picture.count("width='{width}'") == count
 }
 

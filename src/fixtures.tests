@@ -7,7 +7,9 @@ import ./frames { Frame, Upright }
 import ./gates { Gate }
 import ./layouts
 import ./pairs { Fastening, Pair }
+import ./plans { Plan }
 import ./scrolls { Bar, Form, Shape }
+import ./surveys { Gap }
 
 pub fn upright(x: Int, low: Int, high: Int) -> Upright { Upright { x, low, high } }
 
@@ -81,6 +83,8 @@ pub fn gate_of(pairs: [Pair], frame: Frame = plain_frame) -> Gate {
 }
 
 pub fn two_pair_gate() -> Gate { gate_of([level_pair(400.0), backing_pair(0.1)]) }
+
+pub fn plan_of(gate: Gate, marks: [Gap] = []) -> Plan { Plan { gate, gap_limit: 100, marks } }
 
 // Tries so many rails and uprights at random places, and keeps those that can be built.
 pub fn divided(take frame: Frame, tries: Int, edit rng: random.Rng) -> Frame {

@@ -10,6 +10,7 @@ import ./gaps
 import ./layouts
 import ./members { Thickness }
 import ./omissions { Spot }
+import ./plans { Plan }
 import ./scrolls { Bar, Form, Length }
 
 // Fits mirrored pairs of iron scrolls into a gate's frame, saves a drawing, and prints the bars to
@@ -84,58 +85,69 @@ fn Options.frame(self) -> Frame {
   }
 }
 
-pub fn main() -> u8 {
-  options = cli.read<Options>("scrollwork") catch e { return cli.report(e) }
-  if options.forms.first_where(form => not form.can_bend(options.bar)) is some(tight) {
-    least = tight.shape.least_size(options.bar)
-    return io.report(
-      2,
-      "scrollwork: {tight} is too tight for this bar, which needs a size of {least} or more",
-    )
+table Trouble  | exit_code: u8 {
+  nothing_fits | 1
+  wrong_order  | 2
+  output_lost  | 3
+}
+
+data Failure { trouble: Trouble, message: LogLine }
+
+fn wrong_order(message: Str) -> Failure {
+  Failure { trouble: :wrong_order, message: system.unquoted_line(message) }
+}
+
+// Checks the options against each other, and returns the order that they give.
+fn Options.checked_order(self) -> Order {
+  if @forms.first_where(form => not form.can_bend(@bar)) is some(tight) {
+    least = tight.shape.least_size(@bar)
+    fail wrong_order("{tight} is too tight for this bar, which needs a size of {least} or more")
   }
 
-  frame = options.frame()
-  if layouts.fault_in(frame) is some(fault) {
-    return io.report(2, "scrollwork: {system.unquoted_line(fault.message())}")
-  }
-
-  if options.spots.first_where(spot => spot.is_outside(frame)) is some(stray) {
-    return io.report(2, "scrollwork: --omit {stray.x},{stray.y} is outside the frame")
+  frame = @frame()
+  if layouts.fault_in(frame) is some(fault) { fail wrong_order(fault.message()) }
+  if @spots.first_where(spot => spot.is_outside(frame)) is some(stray) {
+    fail wrong_order("--omit {stray} is outside the frame")
   }
 
   // The design doesn't depend on the order of the forms, or on one being named twice.
-  var forms = options.forms.sorted_by(form => (form.size, Int(form.shape)))
+  var forms = @forms.sorted_by(form => (form.size, Int(form.shape)))
   forms.dedup()
-  var gate = design.design(Order {
-    frame,
-    bar: options.bar,
-    forms,
-    gap_limit: options.gap,
-    seed: options.seed,
-    drafts: options.drafts,
-  })
+  Order { frame, bar: @bar, forms, gap_limit: @gap, seed: @seed, drafts: @drafts }
+}
 
-  if gate.pairs.is_empty() and gaps.widest_mark(gate, options.gap) > 0 {
-    return io.report(1, "scrollwork: found no way to fasten a pair of these scrolls in this frame")
-  }
-
-  var left_out: Int? = none
-  if not options.spots.is_empty() {
-    rest = omissions.leave_out(gate, options.spots) catch fault {
-      return io.report(2, "scrollwork: {system.unquoted_line(fault.message())}")
+fn plan_for(order: Order, spots: [Spot]) -> Plan {
+  gate = design.design(order)
+  if gate.pairs.is_empty() and gaps.widest_mark(gate, order.gap_limit) > 0 {
+    fail Failure {
+      trouble: :nothing_fits,
+      message: "found no way to fasten a pair of these scrolls in this frame",
     }
-
-    left_out = gate.scrolls.size - rest.scrolls.size
-    gate = rest
   }
 
-  marks = gaps.marks_for(gate, options.gap)
-  io.save(options.out.path(), drawing.svg(gate, marks, options.gap, left_out)) catch e {
-    return io.report(3, "scrollwork: {e}")
+  Plan.of(gate, spots, order.gap_limit) catch fault { fail wrong_order(fault.message()) }
+}
+
+fn save_and_print(plan: Plan, out: Path) {
+  list = cut_list.text(plan)
+  io.save(out, drawing.svg(plan, caption: list)) catch e {
+    fail Failure { trouble: :output_lost, message: "{e}" }
   }
 
-  io.write_stdout(cut_list.text(gate, marks, options.gap, left_out)) catch e {
-    return io.report(3, "scrollwork: the list was lost: {e}")
+  io.write_stdout(list) catch e {
+    fail Failure { trouble: :output_lost, message: "the list was lost: {e}" }
+  }
+}
+
+fn run(options: Options) {
+  plan = plan_for(options.checked_order(), options.spots)
+  save_and_print(plan, options.out.path())
+}
+
+pub fn main() -> u8 {
+  options = cli.read<Options>("scrollwork") catch e { return cli.report(e) }
+  run(options) catch e {
+    return io.report(e.trouble.exit_code, "scrollwork: {e.message}")
   }
 
   0
