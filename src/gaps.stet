@@ -78,7 +78,7 @@ spec fn is_mirror_image(a: Gap, b: Gap) -> Bool {
   b.x == -a.x and b.y == a.y and b.width == a.width
 }
 
-proof fn mirroring_keeps_cover(right: Gap, left: Gap, x: Steps, y: Steps) {
+proof fn mirroring_keeps_cover(right: Gap, left: Gap, x: Int, y: Int) {
   about is_mirror_image(right, left), is_under(right, x, y)
   claim if is_mirror_image(right, left) and is_under(right, x, y) { is_under(left, -x, y) }
 }

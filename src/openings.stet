@@ -10,7 +10,7 @@ import ./units { Millimetres, Steps, in_steps, steps_per_mm }
 pub fn covers(gap: Gap, patch: Patch) -> Bool {
   claim if result {
     every other: Gap {
-      if patch.has(other.x, other.y) { is_under(gap, other.x, other.y) }
+      if patch.has(other.x, other.y) { is_under(gap, Int(other.x), Int(other.y)) }
     }
   }
 
@@ -21,18 +21,21 @@ pub fn covers(gap: Gap, patch: Patch) -> Bool {
   across * across + up * up <= diameter * diameter
 }
 
-// Whether (x, y), and all that's within half a step of it each way, is inside the mark's ball.
-pub spec fn is_under(mark: Gap, x: Steps, y: Steps) -> Bool {
+// Whether (x, y), and all that's within half a step of it each way, is inside the mark's ball. The
+// steps are plain Ints here, since in a spec those can't overflow.
+pub spec fn is_under(mark: Gap, x: Int, y: Int) -> Bool {
   opaque
 
-  across = 2 * (Int(x) - Int(mark.x)).abs() + 1
-  up = 2 * (Int(y) - Int(mark.y)).abs() + 1
+  across = 2 * (x - Int(mark.x)).abs() + 1
+  up = 2 * (y - Int(mark.y)).abs() + 1
   across * across + up * up <= mark.width * steps_per_mm * (mark.width * steps_per_mm)
 }
 
 // Whether the ball's centre is inside a mark that's at least as wide.
 pub spec fn is_marked(marks: [Gap], ball: Gap) -> Bool {
-  any mark in marks { mark.width >= ball.width and is_under(mark, ball.x, ball.y) }
+  any mark in marks {
+    mark.width >= ball.width and is_under(mark, Int(ball.x), Int(ball.y))
+  }
 }
 
 // A patch that's still to be looked at, in which no gap is wider than `bound`.
