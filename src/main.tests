@@ -13,6 +13,25 @@ test "it saves the drawing, and prints the list that's under it" with scenarios 
   expect make("{square} c110 S200 C240 C110") == made
 }
 
+test "README.md's gate has the list that's shown, however its forms are given" with scenarios {
+  set_time_limit(120s)
+  order = "--width 900 --height 1400 --arch 250 c110 C180 s360 C300 C110"
+  expect make(order).list == """
+    Frame 900 x 1400 mm, arch 250 mm, bar 6 mm
+
+    Scroll  Count  Each (mm)  Total (mm)
+    C300       12       1009       12108
+    S360       10        934        9340
+    C180        4        597        2388
+    C110       34        357       12138
+    All        60                  35974
+
+    Collars: 167 (36 to the frame, 131 between scrolls)
+    Gaps over 100 mm: none
+
+    """
+}
+
 test "each seed gives its own design, and the default is 1" with scenarios {
   set_time_limit(120s)
   order = "{square} C240 S160 --drafts 1"
@@ -42,6 +61,22 @@ test "a draft with scrolls is kept, though an empty one has no wider gap" with s
   order = "--width 372 --height 1807 --arch 183 --seed 17 C349"
   expect refusal("{order} --drafts 3", exit_code: 1) == nothing_fits
   expect make(order).list.ends_with("the widest 372 mm\n")
+}
+
+test "of drafts with the same widest gap, the one with fewest marks is listed" with scenarios {
+  set_time_limit(120s)
+  order = "--width 168 --height 1574 --seed 52 S251"
+  expect make(order).list == """
+    Frame 168 x 1574 mm, bar 6 mm
+
+    Scroll  Count  Each (mm)  Total (mm)
+    S251       10        646        6460
+    All        10                   6460
+
+    Collars: 23 (14 to the frame, 9 between scrolls)
+    Gaps over 100 mm: 2 marked, the widest 168 mm
+
+    """
 }
 
 test "a frame with no wide gap stays empty" with scenarios {
@@ -93,6 +128,7 @@ test "a wrong order is refused, with the reason" with scenarios {
     ("Q240", "must be C or S and a size"),
     ("C240 C89", "C89 is too tight for this bar, which needs a size of 90 or more"),
     ("C240 --arch 251", "--arch must be"),
+    ("C240 --width 501 --arch 251", "--arch must be"),
     ("C240 --arch -1", "--arch must be"),
     ("C240 --gap 0", "--gap"),
     ("C240 --bar 0", "--bar"),
@@ -109,8 +145,36 @@ fn too_tight(form: Str, least: Int) -> Text {
 }
 
 test "a C of just 15 bars is accepted, and a refusal names that size" with scenarios {
-  _ = make("{square} C249 --bar 16.6")
+  expect make("{square} C249 --bar 16.6").list == """
+    Frame 500 x 500 mm, bar 16.6 mm
+
+    Scroll  Count  Each (mm)  Total (mm)
+    C249        6        798        4788
+    All         6                   4788
+
+    Collars: 17 (12 to the frame, 5 between scrolls)
+    Gaps over 100 mm: 4 marked, the widest 145 mm
+
+    """
   expect refusal("{square} C248 --bar 16.6") == too_tight("C248", 249)
+}
+
+test "a C of just 15 bars is used, though some of its placements are cramped" with scenarios {
+  set_time_limit(120s)
+  order = "--width 404 --height 408 --arch 193 --bar 3 --gap 22 --drafts 1 --seed 2841 C45 C196 S83"
+  expect make(order).list == """
+    Frame 404 x 408 mm, arch 193 mm, bar 3 mm
+
+    Scroll  Count  Each (mm)  Total (mm)
+    C196        6        663        3978
+    S83        28        211        5908
+    C45        32        145        4640
+    All        66                  14526
+
+    Collars: 190 (24 to the frame, 166 between scrolls)
+    Gaps over 22 mm: 35 marked, the widest 41 mm
+
+    """
 }
 
 test "an S that's too tight to fill a gate is refused" with scenarios {
