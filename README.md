@@ -1,9 +1,23 @@
 # Scrollwork for a gate
 
-Fits a smith's C and S scrolls into a gate's frame. It slides and turns mirrored pairs until they rest on the frame, on its rails and uprights or on earlier scrolls, working on the widest opening first. It saves an SVG with a collar at every fastening, and prints the bars to cut.
+This program designs the ornamental ironwork of a gate. You give it the size of the frame, the scrolls that you can bend and the widest gap that you'll allow. It fills the frame with scrolls, saves a drawing as SVG, and prints a list of the bars to cut.
+
+These are the words that it uses:
+- A **scroll** is an iron bar that's curled at both ends, into a C or an S. Some sizes are counted in **bars**, which are thicknesses of that iron.
+- A **form** is the jig that a scroll is bent on, and fixes its shape and its overall length. C300 is the form for a C that's 300 mm long.
+- A **collar** is a band that fastens bars together where they touch. It stands a little proud of them at each end, and those ends are its **lips**.
+- Each scroll has a **twin**, which is its mirror image across the gate's centre line. The two make a **pair**.
+- A **gap** is measured by the diameter of the ball that passes through it.
+- A **draft** is one try at filling the frame. The program slides and turns one pair at a time until it rests on the frame or on earlier scrolls, working on the widest opening first. If gaps remain, it makes another draft.
+
+## Designing a gate
+
+Run these two commands in the project's folder, to design an arched garden gate from four forms.
 
     stet build
     tmp/main --width 900 --height 1400 --arch 250 --gap 100 -o tmp/gate.svg C300 S360 C180 C110
+
+The drawing is saved as tmp/gate.svg, which a browser can open, and this list is printed:
 
 ```
 Frame 900 x 1400 mm, arch 250 mm, bar 6 mm
@@ -33,13 +47,15 @@ All lengths are in millimetres. A bar's length is measured along its middle and 
 | `--gap` | The widest ball that may pass through, anywhere in the gate (100) |
 | `--bar` | The bar's thickness, seen from the front (6) |
 | `--seed` | Another design from the same forms (1) |
-| `--drafts` | How many designs to try while gaps remain (4) |
+| `--drafts` | How many drafts to make while gaps remain (4) |
 | `--omit X,Y` | Leaving out the pair of scrolls that's nearest a point |
 | `-o` | Where to save the drawing |
 
-Gaps that it couldn't close are drawn as red circles, with their diameters. A form about as long as the gap limit usually closes them all. The measure may be out by 0.1 mm at most, so if the list says none, no ball more than 0.1 mm over the limit passes anywhere.
+Gaps that it couldn't close are drawn as red circles, with their diameters. A form that's a little shorter than the gap limit usually closes them all. The measure may be out by 0.1 mm at most, so if the list says none, no ball more than 0.1 mm over the limit passes anywhere.
 
 If no draft closes every gap, it keeps the one whose widest gap is least, then the one with the fewest marks, and then the earliest. An empty draft gives way to any that has scrolls.
+
+Every collar has a quarter of a bar to spare beyond each lip, so that you can close it. That room is kept across the lip's whole width from the collar's own curls, and straight beyond the lip's middle from other iron. A third bar may pass closer to a corner.
 
 A garden gate takes about a second for each draft, and a 10 m square of 3,000 scrolls about a minute and a half.
 
@@ -88,32 +104,43 @@ Nothing is saved. It names each loose pair once, for the first of those reasons 
 
 Add `--omit 372,1000` to leave out that pair too. With `--omit 82,302`, it names three, of which the first is `the C300 at 138,218 hanging on one collar`.
 
-## How sure it is
+## What is proved
 
-The proofs stop short of two things, which are only tested:
-- **Measuring.** Every proof takes the geometry on trust: distances, lengths, reflections, the room that a collar takes, and whether a point is inside the frame.
-- **Input and output.** The proofs are about the design that the program holds. They don't cover reading the options, handing the design from one step to the next, or writing the drawing, the list and the messages.
+The proofs are about the design that the program holds in memory. They take its measurements on trust, and don't cover its input and output. `stet prove` checks them.
 
-**Checked as each pair is added, and proved to stay true** in both halves, whatever is added or left out later (src/gates.stet and src/removal.stet):
+These rules are checked as each pair is added, and are proved to stay true in both halves, whatever is added or left out later:
 - No scroll overlaps the frame, a rail, an upright or another scroll.
 - The iron touches at every collar, to within 0.2 mm.
-- Every collar has room, on both sides of any rail or upright that it goes round. It's clear of the other collars, of the iron that it doesn't hold, and of the ends and other turns of the curls that it does. That this room comes to a quarter of a bar beyond each lip is measuring, and so is only tested.
+- Every collar has room, on both sides of any rail or upright that it goes round. It's clear of the other collars, of the iron that it doesn't hold, and of the ends and other turns of the curls that it does.
 - Each scroll has two collars that are at least a third of its size apart.
 - A chain of collars leads from each scroll to the frame, a rail or an upright, and one still does if any one collar is cut.
 
 The last two are checked again when pairs are left out. They don't promise that the two collars that hold a group of scrolls are far apart.
 
-**Proved:**
-- Each scroll has a twin, which is its mirror image, and their collars mirror each other. Twins share one collar where they're fastened to each other or round a middle upright. Only a collar round a middle upright holds three bars.
+These are proved too:
+- Each scroll has a twin, and their collars mirror each other. Twins share one collar where they're fastened to each other or round a middle upright. Only a collar round a middle upright holds three bars.
 - Rails and uprights are refused just when they break the rules above for where they may go.
-- A design has the frame, the rails, the uprights and the bar that were ordered, and each scroll is named for one of the smith's forms. That it's bent to that shape and size is only tested.
-- The list counts each scroll once, in the row for its form and length. The totals and the counts of collars are only tested.
+- A design has the frame, the rails, the uprights and the bar that were ordered, and each scroll is named for one of your forms.
+- The list counts each scroll once, in the row for its form and length.
 - The drawing is given one collar shape for each collar.
-- Wherever a ball over the limit passes, its centre is inside a mark that's at least as wide. Every mark is a gap that was measured as over the limit, and the marks mirror each other. This is proved for balls centred on a 0.05 mm grid. It trusts a shortcut, by which one measurement rules out a whole patch. The shortcut is only tested, and so is the measure's accuracy of 0.1 mm in both halves.
+- Wherever a ball over the limit passes, its centre is inside a mark that's at least as wide. Every mark is a gap that was measured as over the limit, and the marks mirror each other. This is proved for balls centred on a 0.05 mm grid, and trusts a shortcut by which one measurement rules out a whole patch.
 - The search stops just when a draft has no gap over the limit, or the drafts run out. It keeps the best that it tried, by the order above, and keeps an empty one only if all were empty.
-- `--omit` takes out just the pairs that are nearest its points, the first in a tie, and just the collars that hold them. Every other scroll and collar stays exactly where it was. The list's count of scrolls left out is only tested.
-- Given points inside the frame, `--omit` is refused just when there are no scrolls, or when one that's left would lack its two collars or its chain to the frame, or would hang on one collar. Which scrolls the refusal names is only tested.
+- `--omit` takes out just the pairs that are nearest its points, the first in a tie, and just the collars that hold them. Every other scroll and collar stays exactly where it was.
+- Given points inside the frame, `--omit` is refused just when there are no scrolls, or when one that's left would lack its two collars or its chain to the frame, or would hang on one collar.
 
-**Also only tested:** that a good pair is accepted, that a form is refused just when it's too tight, that a collar lies across its bars and they run right through it, that an opening gets one mark if one covers it, the lengths of rails and uprights, and how well the search fills a frame.
+## What is only tested
 
-src/inspection/ reads saved drawings back, and measures them with none of the program's geometry. It looks at the view, the frame, the rails and the uprights, at each scroll's thickness, shape and size, at overlaps and symmetry, at whether each collar goes round its bars and has room beyond its lips, and at every line of the list. It cuts each collar in turn, to see that no scroll comes free. It also rolls a ball over the whole gate, to check the gaps and their marks to within 0.1 mm. For `--omit`, it rubs the pairs out of the whole drawing, and expects just what's left, or a refusal that names just the loose scrolls.
+Everything else is only tested, by `stet test --scripts`.
+- **Measuring** covers distances, lengths, reflections and whether a point is inside the frame. So only tests show that a scroll is bent to its form's shape and size, that a collar lies across its bars and they run right through it, and that its room comes to a quarter of a bar.
+- **For gaps,** tests show that the shortcut is safe, that the measure is within 0.1 mm in both halves, and that an opening gets one mark if one covers it.
+- **For the search,** they show that a good pair is accepted, and how well a frame is filled.
+- **Input** covers reading the options, refusing a form just when it's too tight, and handing the design from one step to the next.
+- **Output** covers writing the drawing, the list and the messages. That includes the list's totals, its counts of collars and of scrolls left out, the lengths of rails and uprights, and which scrolls a refusal names.
+
+The tests read saved drawings back, and measure them with none of the program's geometry. They look at the view, the frame, the rails and the uprights, at each scroll's thickness, shape and size, at overlaps and symmetry, at whether each collar goes round its bars and has room beyond its lips, and at every line of the list. They cut each collar in turn, to see that no scroll comes free. They also roll a ball over the whole gate, to check the gaps and their marks to within 0.1 mm. For `--omit`, they rub the pairs out of the whole drawing, and expect just what's left, or a refusal that names just the loose scrolls.
+
+## Reading the code
+
+Start at src/main.stet, which checks the order, makes a plan and saves it. The search in src/design.stet only proposes pairs, and src/gates.stet decides whether each may be added, so the rules of a gate are stated there. src/gaps.stet marks the gaps that are left.
+
+Most modules have their tests beside them. src/main.tests and src/end_to_end/ run the whole command, and src/inspection/ measures the drawings that it saves.
