@@ -246,9 +246,11 @@ fn best_draft(order: Order) -> Draft {
   var best = draft(order, edit rng)
   spec var kept_at = 0
   for _ in 1..order.drafts {
-    // These say what `kept_at` is: the place of the best draft, which beats all before it.
+    // These say what `kept_at` is: the place of the best draft.
     invariant 0 <= kept_at < draft.calls.size
     invariant draft.calls[kept_at].result is some(same) and identical(same, best)
+
+    // It beats all that came before it.
     invariant every earlier in draft.calls[..kept_at] {
       earlier.result is some(made) and outranks(best, made, order.gap_limit)
     }

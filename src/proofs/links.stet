@@ -84,8 +84,6 @@ spec fn is_held_twice(index: Int, collars: [Collar]) -> Bool {
   }
 }
 
-// One of the pair's anchors isn't cut, and links one twin. One of the other twin's collars isn't
-// cut either, and all that it could lead to is linked by then.
 proof fn pair_survives_cut(collars: [Collar], right: Size, cut: Int?) {
   require right % 2 == 0, every collar in collars { is_within(collar, right + 2) }
   require every i in 0..right { reaches_frame(collars, i, cut) }
@@ -94,12 +92,14 @@ proof fn pair_survives_cut(collars: [Collar], right: Size, cut: Int?) {
 
   claim every i in right..right + 2 { reaches_frame(collars, i, cut) }
 
+  // One of the pair's anchors isn't cut, and links one twin.
   prove every at, collar in collars {
     if cut != at and anchors(collar, right) { reaches_frame(collars, collar.scroll, cut) }
   } by {
     if cut != at and anchors(collar, right) { chain_grows(collars, cut, at, collar.scroll) }
   }
 
+  // One of the other twin's collars isn't cut either, and all that it could lead to is linked now.
   twin = if reaches_frame(collars, right, cut) { right + 1 } else { right }
   prove every at, collar in collars {
     if cut != at and collar.holds(twin) { reaches_frame(collars, twin, cut) }

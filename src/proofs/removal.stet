@@ -1,10 +1,6 @@
 // Lemmas that show that taking pairs out of a gate moves nothing, and so breaks no rule of place.
 part of gates
 
-proof fn collars_among_join(a: [Collar], b: [Collar], kept: [Int]) {
-  claim identical(collars_among(a + b, kept), collars_among(a, kept) + collars_among(b, kept))
-}
-
 proof fn fastening_keeps_its_collars(fastening: Fastening, index: Size, kept: [Int]) {
   claim identical(
     collars_among(fastening.collars_at(index), kept),
@@ -66,7 +62,6 @@ proof fn pairs_keep_their_collars(pairs: [Pair], rest: [Pair], kept: [Int]) {
     }
 
     pair_keeps_its_collars(last.fastenings, index, kept)
-    collars_among_join(collars_of(pairs[..index]), collars_for(last.fastenings, index), kept)
   }
 }
 
